@@ -1,0 +1,3 @@
+// Stacks one interval around an octave to grow families of scales with two step sizes.
+
+pub module
