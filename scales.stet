@@ -1,3 +1,7 @@
 // Stacks one interval around an octave to grow families of scales with two step sizes.
+//
+// Every pitch and interval is a whole number of equal divisions of the octave.
 
 pub module
+
+part src/stack
