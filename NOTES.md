@@ -1,7 +1,7 @@
 # Notes
 
 ## Open questions
-- **Does a size count if it has two kinds of step but isn't evenly structured?** SPEC.md speaks of both, and they differ just before a stack runs out of new notes. Fifths in 12 divisions give even scales of 2, 3, 5 and 7 notes, but 8, 9, 10 and 11 notes have just two kinds of step too. The package offers them all, and `Scale.is_even` tells them apart.
+- **Does a size count if it has two kinds of step but isn't evenly structured?** SPEC.md speaks of both, and they differ just before a stack runs out of new notes. Fifths in 12 divisions give even scales of 2, 3, 5, 7 and 11 notes, but 8, 9 and 10 notes have just two kinds of step too. The package offers them all, and `Scale.is_even` tells them apart.
 - **What does a translated melody keep?** SPEC.md doesn't say. `translate` keeps its pitches, and `fit` moves each to the nearest note of the other scale.
 
 ## Rules that must always hold

@@ -4,4 +4,4 @@
 
 pub module
 
-part src/stack
+part src/stack, src/scale

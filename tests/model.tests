@@ -1,0 +1,31 @@
+// A slow, plain version of the package, written from the words of SPEC.md. It calls none of the
+// package's code.
+
+// Repeats the interval, folds each result into the period, and returns the different ones in order.
+pub fn notes(interval: Int, period: Int, size: Int) -> List<Int> {
+  var found = List<Int>(), pitch = 0
+  for _ in 0..size {
+    found.push_unique(pitch)
+    pitch = Int((i128(pitch) + interval) % period)
+  }
+
+  found.sorted()
+}
+
+// Returns the distance from each pitch to the next, and from the last to the period.
+pub fn steps(pitches: [Int], period: Int) -> List<Int> {
+  List.filled_by(pitches.size, i => (pitches.get(i + 1) else period) - pitches[i])
+}
+
+// Returns the different values, smallest first.
+pub fn kinds(values: [Int]) -> List<Int> { Set.of(values).keys().sorted() }
+
+// Returns every interval and period, up to a period.
+pub fn small_stacks(max_period: Int) -> List<(Int, Int)> {
+  var pairs = List<(Int, Int)>()
+  for period in 2..=max_period {
+    for interval in 1..period { pairs.push((interval, period)) }
+  }
+
+  pairs
+}
