@@ -4,4 +4,5 @@
 
 pub module
 
-part src/stack, src/scale
+part src/stack, src/scale, src/terms
+part proofs/three_gaps

@@ -13,6 +13,11 @@ pub type Scale {
   pub readonly small_count: Int,
   neighbors: Neighbors,
 } where 2 <= size < stack.period, 0 < small_step < large_step < stack.period
+  // No size with a third kind of step is ever a Scale.
+  claim has_just_steps(@stack, @size, @large_step, @small_step)
+  claim @large_count * @large_step + @small_count * @small_step == @stack.period
+  claim @large_count + @small_count == @size
+  claim are_neighbors_at(@stack, @size, @neighbors) and gives_two_steps(@size, @neighbors)
 
 Scale is Equal
 
@@ -43,8 +48,12 @@ NotTwoSteps is Shown {
 // Returns the scale of this many notes to a period. The time that it takes grows only with the
 // number of digits in the period.
 pub fn Stack.scale(self, size: Int) -> Scale fails NotTwoSteps {
+  claim succeeds == has_two_steps(self, size)
+  claim if succeeds { result.stack == self and result.size == size }
+
   if size < 2 { fail :too_few_notes }
   neighbors = Neighbors.at_size(self, size)
+  proof two_steps_exactly_when(self, size, neighbors)
   Neighbors { rise, fall, .. } = neighbors
   if rise == fall {
     if size == neighbors.full_size() { fail :equal_steps(rise) }
@@ -64,6 +73,10 @@ pub fn Scale.is_even(self) -> Bool {
 }
 
 fn Scale.of(stack: Stack, size: Int, neighbors: Neighbors) -> Scale {
+  proved require are_neighbors_at(stack, size, neighbors), gives_two_steps(size, neighbors)
+  claim result.stack == stack and result.size == size
+
+  proof two_steps_exactly_when(stack, size, neighbors)
   Neighbors { above, rise, below, fall } = neighbors
   (large_step, small_step, large_count) = if rise > fall {
     (rise, fall, below)
@@ -95,6 +108,8 @@ data Neighbors { above: Int, rise: Int, below: Int, fall: Int }
 
 // With two notes, note 1 is on both sides.
 fn Neighbors.first(stack: Stack) -> Neighbors {
+  claim are_neighbors(stack, result)
+
   Neighbors { above: 1, rise: stack.interval, below: 1, fall: stack.period - stack.interval }
 }
 
@@ -114,15 +129,28 @@ fn Neighbors.split(self, times: Int) -> Neighbors {
 // This is Euclid's algorithm on the two gaps, stopped at the size. Once the gaps are equal, the
 // stack has no nearer notes to give.
 fn Neighbors.at_size(stack: Stack, size: Int) -> Neighbors {
+  proved require size >= 2
+  claim are_neighbors_at(stack, size, result)
+
   var neighbors = Neighbors.first(stack)
   while neighbors.full_size() < size and neighbors.rise != neighbors.fall {
-    decreases max(neighbors.rise, neighbors.fall)
+    invariant are_neighbors(stack, neighbors) and neighbors.above < size and neighbors.below < size
+    decreases neighbors.rise + neighbors.fall
 
     Neighbors { above, rise, below, fall } = neighbors
     (wide, narrow, growth) = if rise > fall { (rise, fall, below) } else { (fall, rise, above) }
     possible = (wide - 1) / narrow
     needed = (size - neighbors.full_size()).ceil_div(growth)
-    neighbors = neighbors.split(min(possible, needed))
+    times = min(possible, needed)
+    prove 1 <= times and times * narrow < wide
+    prove (times - 1) * growth < size - above - below
+    proof if rise > fall {
+      rise_splits(stack, neighbors, times)
+    } else {
+      fall_splits(stack, neighbors, times)
+    }
+
+    neighbors = neighbors.split(times)
   }
 
   neighbors

@@ -1,0 +1,42 @@
+// What the claims mean by a note and a step. These follow the words of SPEC.md, and use none of the
+// code that they judge.
+
+part of scales
+
+// The pitch that k intervals reach, folded into the period.
+pub spec fn stacked(stack: Stack, k: Int) -> Int { k * stack.interval % stack.period }
+
+// The lowest of the first `size` notes that's higher than a pitch, or else the period.
+pub spec fn next_above(stack: Stack, size: Int, pitch: Int) -> Int {
+  decreases size
+  claim result <= stack.period
+  claim every k in 0..size { not (pitch < stacked(stack, k) < result) }
+  claim result == stack.period
+    or (pitch < result and any k in 0..size { stacked(stack, k) == result })
+
+  if size <= 0 { return stack.period }
+  last = stacked(stack, size - 1)
+  nearest = next_above(stack, size - 1, pitch)
+  if pitch < last < nearest { last } else { nearest }
+}
+
+// The step that starts at note k.
+pub spec fn step_at(stack: Stack, size: Int, k: Int) -> Int {
+  next_above(stack, size, stacked(stack, k)) - stacked(stack, k)
+}
+
+// The first `size` notes have both of these steps, and no other.
+pub spec fn has_just_steps(stack: Stack, size: Int, large: Int, small: Int) -> Bool {
+  large > small
+    and (any k in 0..size { step_at(stack, size, k) == large })
+    and (any k in 0..size { step_at(stack, size, k) == small })
+    and every k in 0..size {
+      step_at(stack, size, k) == large or step_at(stack, size, k) == small
+    }
+}
+
+pub spec fn has_two_steps(stack: Stack, size: Int) -> Bool {
+  any large in 1..=stack.period {
+    any small in 1..large { has_just_steps(stack, size, large, small) }
+  }
+}
