@@ -1,0 +1,106 @@
+// Arranges a stack's two-step scales in a tree.
+//
+// A child comes from splitting its parent's large steps in two. Usually only splitting all of them
+// leaves two kinds of step, so there's one child. But if they split into halves, any number short
+// of all will do, and those children have none of their own.
+
+part of scales
+
+// Returns every two-step scale that has up to `max_size` notes to a period, smallest first. So the
+// first is the top of the tree, and each other comes after its parent.
+pub fn Stack.family(self, max_size: Int) -> List<Scale> {
+  claim every scale in result { scale.stack == self and scale.size <= max_size }
+  claim every i in 1..result.size { result[i - 1].size < result[i].size }
+  claim every size in 0..=max_size {
+    if has_two_steps(self, size) {
+      any scale in result { scale.size == size }
+    }
+  }
+
+  var family = List<Scale>(), neighbors = Neighbors.first(self)
+  loop {
+    invariant are_neighbors(self, neighbors)
+    invariant every scale in family {
+      scale.stack == self and scale.size <= min(max_size, neighbors.parent_size())
+    }
+
+    invariant every i in 1..family.size { family[i - 1].size < family[i].size }
+    invariant every size in 0..=min(max_size, neighbors.parent_size()) {
+      if has_two_steps(self, size) {
+        any scale in family { scale.size == size }
+      }
+    }
+
+    decreases neighbors.rise + neighbors.fall
+
+    prove every size in neighbors.parent_size() + 1..=max_size {
+      if size <= neighbors.full_size() or neighbors.rise == neighbors.fall {
+        has_two_steps(self, size) == gives_two_steps(size, neighbors)
+      }
+    } by {
+      two_steps_exactly_when(self, size, neighbors)
+    }
+
+    family.append(neighbors.scales(self, max_size))
+    if neighbors.rise == neighbors.fall or neighbors.full_size() >= max_size { return family }
+    proof split_keeps_neighbors(self, neighbors)
+    neighbors = neighbors.split(1)
+  }
+}
+
+// Returns none for the two-note scale at the top of the tree.
+pub fn Scale.parent(self) -> Scale? {
+  claim if result is some(parent) { parent.stack == @stack and parent.size < @size }
+
+  if @neighbors.above == @neighbors.below { return none }
+  proof merge_keeps_neighbors(@stack, @neighbors)
+  Scale.of(@stack, @neighbors.parent_size(), @neighbors.merge())
+}
+
+// Returns the scales whose parent this is, smallest first.
+pub fn Scale.children(self) -> List<Scale> {
+  claim every child in result { child.stack == @stack and child.size > @size }
+
+  if @neighbors.rise == @neighbors.fall { return [] }
+  proof split_keeps_neighbors(@stack, @neighbors)
+  @neighbors.split(1).scales(@stack, @stack.period)
+}
+
+// The later neighbor was the first note that the parent lacked.
+fn Neighbors.parent_size(self) -> Int { max(@above, @below) }
+
+// Undoes the latest split.
+fn Neighbors.merge(self) -> Neighbors {
+  require @above != @below
+
+  if @above > @below {
+    Neighbors { ..self, above: @above - @below, rise: @rise + @fall }
+  } else {
+    Neighbors { ..self, below: @below - @above, fall: @fall + @rise }
+  }
+}
+
+// Returns the two-step scales that have these neighbors.
+fn Neighbors.scales(self, stack: Stack, max_size: Int) -> List<Scale> {
+  proved require are_neighbors(stack, self)
+  claim every scale in result {
+    scale.stack == stack and @parent_size() < scale.size <= min(@full_size(), max_size)
+  }
+
+  claim every i in 1..result.size { result[i - 1].size < result[i].size }
+  claim every size in @parent_size() + 1..=max_size {
+    if gives_two_steps(size, self) {
+      any scale in result { scale.size == size }
+    }
+  }
+
+  (first, last) = if @rise == @fall {
+    (@parent_size() + 1, @full_size() - 1)
+  } else {
+    (@full_size(), @full_size())
+  }
+
+  var scales = List<Scale>()
+  for size in first..=min(last, max_size) { scales.push(Scale.of(stack, size, self)) }
+  scales
+}
