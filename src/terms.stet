@@ -40,3 +40,18 @@ pub spec fn has_two_steps(stack: Stack, size: Int) -> Bool {
     any small in 1..large { has_just_steps(stack, size, large, small) }
   }
 }
+
+// Whether a pitch in the first period is one of the scale's notes.
+pub spec fn is_note(scale: Scale, pitch: Int) -> Bool {
+  any k in 0..scale.size { stacked(scale.stack, k) == pitch }
+}
+
+// The list has each of the scale's notes once, in rising order, and nothing else.
+pub spec fn are_notes_of(scale: Scale, notes: [Int]) -> Bool {
+  notes.size == scale.size
+    and (every k in 0..scale.size { notes.has(stacked(scale.stack, k)) })
+    and (every note in notes { is_note(scale, note) })
+    and every j in 0..notes.size {
+      every i in 0..j { notes[i] < notes[j] }
+    }
+}

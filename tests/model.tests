@@ -29,3 +29,8 @@ pub fn small_stacks(max_period: Int) -> List<(Int, Int)> {
 
   pairs
 }
+
+// Returns the notes as they're heard from one of them.
+pub fn from_root(pitches: [Int], root: Int, period: Int) -> List<Int> {
+  pitches.map(pitch => (pitch - root).floor_mod(period)).sorted()
+}

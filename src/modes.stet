@@ -1,0 +1,124 @@
+// A scale's notes, and the modes that start on each of them.
+
+part of scales
+
+// Returns the pitches of one period, rising from 0.
+pub fn Scale.notes(self) -> List<Int> {
+  claim are_notes_of(self, result)
+
+  (interval, period) = (@stack.interval, @stack.period)
+  var notes = List.filled_by(@size, k => Int(i128(k) * interval % period))
+  proof notes_differ(self)
+  prove every k in 0..@size { notes[k] == stacked(@stack, k) }
+  notes.sort()
+  notes
+}
+
+// No note of a parent is missing from its child.
+pub proof fn child_keeps_parents_notes(child: Scale) {
+  claim if child.parent() is some(parent) {
+    every note in parent.notes() { child.notes().has(note) }
+  }
+}
+
+// A scale as it's heard from one of its notes, the root. A mode's pitches are measured from its
+// root.
+pub type Mode { pub readonly scale: Scale, notes: Frozen<List<Int>>, start: Size }
+  where start < notes.size, notes.size == scale.size
+  claim are_notes_of(@scale, @notes)
+
+Mode is Equal
+
+Mode is Shown {
+  fn text(self) -> Text { @pattern() }
+}
+
+// Returns every mode, brightest first. The higher its pitches add up to, the brighter a mode is.
+// Only an uneven scale has ties, and there the lower root comes first.
+pub fn Scale.modes(self) -> List<Mode> {
+  claim result.size == @size
+  claim every mode in result { mode.scale == self }
+  claim every k in 0..@size {
+    any mode in result { mode.root() == stacked(@stack, k) }
+  }
+
+  claim every i in 1..result.size { result[i - 1].pitches().sum() >= result[i].pitches().sum() }
+
+  notes = Frozen.of(@notes())
+  var modes = List.filled_by(@size, start => Mode { scale: self, notes, start })
+  spec unsorted = modes
+  prove every start in 0..@size { unsorted[start].root() == notes[start] }
+  modes.sort_by(mode => mode.darkness())
+  prove every start in 0..@size { modes.has(unsorted[start]) }
+  prove every k in 0..@size {
+    any mode in modes { mode.root() == stacked(@stack, k) }
+  } by {
+    if notes.find(stacked(@stack, k)) is some(start) { prove modes.has(unsorted[start]) }
+  }
+
+  prove every mode in modes { mode.pitches().sum() == notes.sum() - mode.darkness() } by {
+    darkness_lowers_pitches(mode)
+  }
+
+  modes
+}
+
+// Returns the mode whose root is one of `notes()`, in any period, or none for any other pitch.
+pub fn Scale.mode_on(self, root: Int) -> Mode? {
+  claim (result is not none) == is_note(self, root.floor_mod(@stack.period))
+  claim if result is some(mode) {
+    mode.scale == self and mode.root() == root.floor_mod(@stack.period)
+  }
+
+  notes = @notes()
+  start = try notes.find(root.floor_mod(@stack.period))
+  Mode { scale: self, notes: Frozen.of(notes), start }
+}
+
+// Which of the scale's notes this mode starts on.
+pub fn Mode.root(self) -> Int { @notes[@start] }
+
+// Returns the pitches of one period, rising from 0 at the root.
+pub fn Mode.pitches(self) -> List<Int> { List.filled_by(@scale.size, degree => @height(degree)) }
+
+// Returns the steps that lead from the root to the root a period higher.
+pub fn Mode.steps(self) -> List<Int> {
+  claim result.size == @scale.size and result.sum() == @scale.stack.period
+  claim every step in result { step == @scale.large_step or step == @scale.small_step }
+  claim every degree in 0..@scale.size { result[..degree].sum() == @pitches()[degree] }
+
+  var steps = List<Int>()
+  for degree in 0..@scale.size {
+    invariant steps.size == degree
+    invariant every i in 0..=degree { steps[..i].sum() == @height(i) }
+    invariant every step in steps { step == @scale.large_step or step == @scale.small_step }
+
+    proof step_is_large_or_small(self, degree)
+    steps.push(@height(degree + 1) - @height(degree))
+  }
+
+  steps
+}
+
+// Returns the steps as letters, such as "LLsLLLs".
+pub fn Mode.pattern(self) -> Text {
+  @steps().map(step => if step == @scale.large_step { "L" } else { "s" }).join("")
+}
+
+// The pitch of a degree, from the root at 0 to the next root at the scale's size.
+fn Mode.height(self, degree: Int) -> Int {
+  require 0 <= degree <= @scale.size
+
+  at = @start + degree
+  if at < @notes.size {
+    @notes[at] - @root()
+  } else {
+    @scale.stack.period - @root() + @notes[at - @notes.size]
+  }
+}
+
+// How much less the mode's pitches add up to than the scale's notes do. Each is lower by the root,
+// but those before the root move up a period.
+fn Mode.darkness(self) -> i128 {
+  i128(@root()) * @scale.size - i128(@start) * @scale.stack.period
+}
