@@ -55,3 +55,9 @@ pub spec fn are_notes_of(scale: Scale, notes: [Int]) -> Bool {
       every i in 0..j { notes[i] < notes[j] }
     }
 }
+
+// Whether a pitch that's measured from the mode's root is one of its notes, in any period.
+pub spec fn has_pitch(mode: Mode, pitch: Int) -> Bool {
+  period = mode.scale.stack.period
+  is_note(mode.scale, (mode.root() + (pitch % period + period) % period) % period)
+}

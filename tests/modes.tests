@@ -1,10 +1,6 @@
-import scales { Scale, Stack }
+import scales { Stack }
+import ./samples { small_scales }
 import ./model
-
-fn small_scales(max_period: Int) -> List<Scale> {
-  model.small_stacks(max_period)
-    .flat_map(((interval, period)) => Stack(period, interval).family(period))
-}
 
 test "the diatonic modes run from Lydian to Locrian, whether fifths or fourths are stacked" {
   modes = Stack(divisions: 12, interval: each(7, 5)).scale(7).modes()

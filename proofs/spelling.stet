@@ -1,0 +1,52 @@
+// Carries facts about one period of a mode over to all of its periods.
+
+part of scales
+
+proof fn degree_splits(mode: Mode, periods: Int, within: Int) {
+  require 0 <= within <= mode.scale.size
+
+  spec degree = periods * mode.scale.size + within
+  claim if Int.min_value() <= degree <= Int.max_value() {
+    mode.degree_pitch(degree) == periods * mode.scale.stack.period + mode.height(within)
+  }
+
+  notes_fill_a_period(mode.scale, mode.notes)
+}
+
+proof fn no_note_inside_a_step(mode: Mode, degree: Int, height: Int) {
+  require 0 <= degree < mode.scale.size, mode.height(degree) <= height < mode.height(degree + 1)
+  claim is_note(mode.scale, (mode.root() + height) % mode.scale.stack.period)
+    == (height == mode.height(degree))
+
+  notes_fill_a_period(mode.scale, mode.notes)
+  period = mode.scale.stack.period
+  sum = mode.root() + height
+  pitch = if sum < period { sum } else { sum - period }
+  prove sum % period == pitch
+  prove is_note(mode.scale, pitch) == mode.notes.has(pitch)
+}
+
+// Each step is at least one division.
+proof fn heights_rise(mode: Mode, low: Int, high: Int) {
+  require 0 <= low <= high <= mode.scale.size
+  decreases high - low
+  claim mode.height(high) - mode.height(low) >= high - low
+
+  if low < high {
+    step_is_large_or_small(mode, low)
+    heights_rise(mode, low + 1, high)
+  }
+}
+
+// A degree is nearer to 0 than its pitch is, so it and the next one fit in an Int.
+proof fn degree_fits(mode: Mode, periods: Int, within: Int, height: Int) {
+  require 0 <= within < mode.scale.size, mode.height(within) <= height < mode.height(within + 1)
+  require Int.min_value() <= periods * mode.scale.stack.period + height <= Int.max_value()
+  claim Int.min_value() <= periods * mode.scale.size + within < Int.max_value()
+
+  heights_rise(mode, 0, within)
+  heights_rise(mode, within + 1, mode.scale.size)
+  spare = mode.scale.stack.period - mode.scale.size
+  prove if periods > 0 { periods * spare >= 1 }
+  prove if periods < 0 { periods * spare <= -spare }
+}

@@ -1,0 +1,94 @@
+// Turns a pitch into a degree of a mode with an accidental, and back.
+
+part of scales
+
+// A sharp raises a note by one chroma, which is the large step less the small one.
+pub table Accidental | chromas: Int | sign: Str {
+  double_flat        | -2           | "bb"
+  flat               | -1           | "b"
+  natural            | 0            | ""
+  sharp              | 1            | "#"
+  double_sharp       | 2            | "##"
+}
+
+// A note as it's written, which has a pitch in any mode. Degree 0 is the root, and the degrees run
+// on through the periods above and below it, as the keys of a keyboard do. The offset is a number
+// of divisions, for the pitches that no accidental reaches.
+pub data Note { degree: Int, accidental: Accidental = :natural, offset: Int = 0 }
+
+// Whether it's one of the mode's own degrees, unaltered.
+pub fn Note.is_plain(self) -> Bool { @accidental == :natural and @offset == 0 }
+
+// Which way to spell a pitch that's as easy to reach from below as from above.
+pub type Prefer = sharps | flats
+
+// A note is so high or low that its pitch or its degree doesn't fit in an Int.
+pub data OutOfRange {}
+
+OutOfRange is Shown {
+  fn text(self) -> Text { "the note is too high or too low" }
+}
+
+// Returns how many divisions a note is above the root.
+pub fn Mode.pitch(self, note: Note) -> Int fails OutOfRange {
+  Int.of(@wide_pitch(note)) else fail OutOfRange {}
+}
+
+// Spells any pitch from the degree just below or just above it. It takes the smallest offset, and
+// then the fewest sharps or flats.
+pub fn Mode.spell(self, pitch: Int, prefer: Prefer = :sharps) -> Note {
+  claim @pitch(result) == pitch
+  claim result.is_plain() == has_pitch(self, pitch)
+
+  below = @degree_at_or_below(pitch)
+  above = below + 1
+  preferred = if prefer == :sharps { below } else { above }
+  candidates = [
+    Note { degree: below },
+    Note { degree: below, accidental: :sharp },
+    Note { degree: below, accidental: :double_sharp },
+    Note { degree: above },
+    Note { degree: above, accidental: :flat },
+    Note { degree: above, accidental: :double_flat },
+  ]
+
+  best = candidates.min_by(note => {
+    miss = pitch - @wide_pitch(note)
+    (miss.abs(), note.accidental.chromas.abs(), note.degree != preferred)
+  }) else never
+
+  Note { ..best, offset: Int(pitch - @wide_pitch(best)) }
+}
+
+// Every note's pitch fits in an i128.
+fn Mode.wide_pitch(self, note: Note) -> i128 {
+  chroma = @scale.large_step - @scale.small_step
+  @degree_pitch(note.degree) + i128(note.accidental.chromas) * chroma + note.offset
+}
+
+fn Mode.degree_pitch(self, degree: Int) -> i128 {
+  i128(degree.floor_div(@scale.size)) * @scale.stack.period + @height(degree.floor_mod(@scale.size))
+}
+
+fn Mode.degree_at_or_below(self, pitch: Int) -> Int {
+  claim result < Int.max_value()
+  claim @degree_pitch(result) <= pitch < @degree_pitch(result + 1)
+  claim (@degree_pitch(result) == pitch) == has_pitch(self, pitch)
+
+  period = @scale.stack.period
+  (periods, height) = (pitch.floor_div(period), pitch.floor_mod(period))
+  var low = 0, high = @scale.size
+  while high - low > 1 {
+    invariant 0 <= low < high <= @scale.size and @height(low) <= height < @height(high)
+
+    middle = (low + high) / 2
+    if @height(middle) <= height { low = middle } else { high = middle }
+  }
+
+  proof degree_fits(self, periods, low, height)
+  proof degree_splits(self, periods, low)
+  proof degree_splits(self, periods, low + 1)
+  proof no_note_inside_a_step(self, low, height)
+  prove (pitch % period + period) % period == height
+  Int(i128(periods) * @scale.size + low)
+}
