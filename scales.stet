@@ -4,5 +4,5 @@
 
 pub module
 
-part src/stack, src/scale, src/family, src/modes, src/spelling, src/terms
+part src/stack, src/scale, src/family, src/modes, src/spelling, src/notation, src/terms
 part proofs/three_gaps, proofs/modes, proofs/spelling

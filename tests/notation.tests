@@ -1,0 +1,81 @@
+import scales { Notation, Note, Prefer, Stack }
+import ./samples { extreme_modes, major, small_modes }
+
+fn c_major() -> Notation { Notation.lettered(major(12, 7), root: "C") }
+
+test "a major scale on C has the usual names" {
+  notation = c_major()
+  names = List.filled_by(13, i => notation.write(notation.mode.spell(48 + i)))
+  expect names.join(" ") == "C4 C#4 D4 D#4 E4 F4 F#4 G4 G#4 A4 A#4 B4 C5"
+  expect notation.write(notation.mode.spell(-2, :flats)) == "Bb-1"
+}
+
+test "an offset follows the period" {
+  expect c_major().write(Note { degree: 24, accidental: :sharp, offset: 2 }) == "F#3+2"
+  expect c_major().write(Note { degree: -7, offset: -1 }) == "C-1-1"
+  expect c_major().read("Dbb-2+10") == Note { degree: -13, accidental: :double_flat, offset: 10 }
+}
+
+test "an accidental may cross into the next period" {
+  notation = c_major()
+  expect notation.mode.pitch(notation.read(each("B#3", "C4", "Dbb4", "B3+1"))) == 48
+}
+
+test "letters go on past Z" {
+  mode = Stack(divisions: 1000, interval: 1).scale(703).modes()[0]
+  names = Notation.lettered(mode).names
+  expect [0, 25, 26, 27, 52, 701, 702].map(i => names[i])
+    == ["A", "Z", "AA", "AB", "BA", "ZZ", "AAA"]
+}
+
+test "a caller can name the degrees" {
+  notation = Notation(major(12, 7), ["do", "ré", "mi", "fa", "sol", "la", "si"])
+  expect notation.write(notation.mode.spell(1, :flats)) == "réb0"
+  expect notation.read("réb0") == Note { degree: 1, accidental: :flat }
+}
+
+test "names that wouldn't read back are refused" {
+  mode = Stack(divisions: 12, interval: 7).scale(2).modes()[0]
+  name: Text = each("", "F#", "Bb", "x1", "a-", "+")
+  expect Notation(mode, ["C", name]) fails :unreadable(refused) and refused == name
+  expect Notation(mode, ["C", "C"]) fails :repeated("C")
+  expect Notation(mode, ["C"]) fails :wrong_count(2)
+  expect Notation.lettered(mode, root: "C") fails :no_such_letter("C")
+}
+
+test "text that isn't a note is refused" {
+  notation = c_major()
+  for text in ["", "H4", "c4", "4", " C4", "C 4"] { expect notation.read(text) fails :unknown_name }
+  for text in ["C#b4", "C###4"] { expect notation.read(text) fails :unknown_accidental }
+  for text in ["C", "C#", "C+4", "C-", "C--4", "C9223372036854775807"] {
+    expect notation.read(text) fails :bad_period
+  }
+
+  for text in ["C4x", "C4#", "C4é", "C4+", "C4+-1", "C4+1+1", "C4+9223372036854775808"] {
+    expect notation.read(text) fails :bad_offset
+  }
+}
+
+test "any note reads back as it was written" (note: Note) {
+  notation = c_major()
+  expect notation.read(notation.write(note)) == note
+}
+
+fn expect_pitches_read_back(notation: Notation, pitches: [Int]) {
+  for pitch in pitches {
+    for prefer in Prefer.all {
+      text = notation.write(notation.mode.spell(pitch, prefer))
+      expect notation.mode.pitch(notation.read(text)) == pitch
+    }
+  }
+}
+
+test "a spelled pitch reads back the same" {
+  for mode in small_modes(9) {
+    expect_pitches_read_back(Notation.lettered(mode), List.filled_by(21, i => i - 10))
+  }
+
+  for mode in extreme_modes() {
+    expect_pitches_read_back(Notation.lettered(mode), [Int.min_value(), -1, Int.max_value()])
+  }
+}
