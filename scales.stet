@@ -5,4 +5,4 @@
 pub module
 
 part src/stack, src/scale, src/family, src/modes, src/spelling, src/notation, src/terms
-part proofs/three_gaps, proofs/modes, proofs/spelling
+part proofs/three_gaps, proofs/modes, proofs/spelling, proofs/notation

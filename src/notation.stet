@@ -16,6 +16,7 @@ pub type Notation {
   pub readonly names: List<Text>,
   degrees: Map<Text, Int>,
 } where names.size == mode.scale.size
+  claim every degree, name in @names { is_name(name) and @degrees.get(name) == degree }
 
 pub type BadNames = wrong_count(Int) | unreadable(Text) | repeated(Text) | no_such_letter(Text)
 
@@ -45,9 +46,13 @@ BadNote is Shown {
 
 // Takes a name for each degree, starting at the root.
 pub fn Notation.new(take mode: Mode, take names: List<Text>) -> Notation fails BadNames {
+  claim if succeeds { result.mode == old mode and result.names == old names }
+
   if names.size != mode.scale.size { fail :wrong_count(mode.scale.size) }
   var degrees = Map<Text, Int>()
   for degree, name in names {
+    invariant every i in 0..degree { is_name(names[i]) and degrees.get(names[i]) == i }
+
     if name.is_empty() or name.find_in(marks) is not none { fail :unreadable(name) }
     if degrees.put(name, degree) is not none { fail :repeated(name) }
   }
@@ -64,6 +69,8 @@ pub fn Notation.lettered(take mode: Mode, root: Str = "A") -> Notation fails Bad
 }
 
 pub fn Notation.write(self, note: Note) -> Text {
+  claim is_written(self, note, result)
+
   name = @names[note.degree.floor_mod(@names.size)]
   period = note.degree.floor_div(@names.size)
   offset = if note.offset > 0 {
@@ -78,6 +85,16 @@ pub fn Notation.write(self, note: Note) -> Text {
 }
 
 pub fn Notation.read(self, text: Str) -> Note fails BadNote {
+  claim every note: Note {
+    if is_written(self, note, text) { succeeds and result == note }
+  }
+
+  prove every note: Note {
+    if is_written(self, note, text) { has_parts(self, note, text) }
+  } by {
+    parts_are_found(self, note, text)
+  }
+
   name_end = text.find_in(marks) else text.size
   within = @degrees.get(text[..name_end]) else fail :unknown_name
 
@@ -93,7 +110,19 @@ pub fn Notation.read(self, text: Str) -> Note fails BadNote {
   Note { degree, accidental, offset }
 }
 
+// Any note can be written and read back, and any pitch can be spelled, written and read back.
+pub proof fn notes_read_back(notation: Notation, note: Note, pitch: Int, prefer: Prefer) {
+  spec mode = notation.mode
+
+  claim notation.read(notation.write(note)) == note
+  claim mode.pitch(notation.read(notation.write(mode.spell(pitch, prefer)))) == pitch
+}
+
 fn Accidental.with_sign(sign: Str) -> Accidental? {
+  claim every accidental: Accidental {
+    if accidental.sign == sign { result == accidental }
+  }
+
   Accidental.all.first_where(accidental => accidental.sign == sign)
 }
 

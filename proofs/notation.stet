@@ -1,0 +1,95 @@
+// Shows that the reader cuts a written note where the writer joined it.
+
+part of scales
+
+spec fn is_name(name: [u8]) -> Bool {
+  every byte in name { not marks.has(byte) }
+}
+
+spec fn name_text(notation: Notation, note: Note) -> [u8] {
+  notation.names[note.degree.floor_mod(notation.names.size)].bytes
+}
+
+spec fn period_text(notation: Notation, note: Note) -> [u8] {
+  signed_decimal(note.degree.floor_div(notation.names.size))
+}
+
+spec fn offset_text(offset: Int) -> [u8] {
+  if offset > 0 {
+    "+" + signed_decimal(offset)
+  } else if offset < 0 {
+    signed_decimal(offset)
+  } else {
+    []
+  }
+}
+
+spec fn is_written(notation: Notation, note: Note, text: [u8]) -> Bool {
+  text
+    == name_text(notation, note)
+      + note.accidental.sign
+      + period_text(notation, note)
+      + offset_text(note.offset)
+}
+
+// Each of the reader's searches stops at the end of a part, and each part gives its value.
+spec fn has_parts(notation: Notation, note: Note, text: [u8]) -> Bool {
+  name_end = name_text(notation, note).size
+  signs_end = name_end + note.accidental.sign.size
+  period_end = signs_end + period_text(notation, note).size
+  period_end <= text.size
+    and signs_end < period_end
+    and text.find_in(marks) == name_end
+    and text.skip(name_end, accidental_signs) == signs_end
+    and text.skip(signs_end + Int(text[signs_end] == '-'), digits) == period_end
+    and text[..name_end] == name_text(notation, note)
+    and text[name_end..signs_end] == note.accidental.sign
+    and parsed_int(text[signs_end..period_end]) == note.degree.floor_div(notation.names.size)
+    and if period_end == text.size {
+      note.offset == 0
+    } else {
+      parsed_int(text[period_end..]) == note.offset
+    }
+}
+
+proof fn number_has_digits(n: Int) {
+  spec text = signed_decimal(n)
+  claim text.size > Int(n < 0) and (text[0] == '-') == (n < 0)
+  claim every i in Int(n < 0)..text.size { digits.has(text[i]) }
+  claim parsed_int(text) == n
+
+  int_reads_back(n, 0)
+}
+
+proof fn offset_reads_back(offset: Int) {
+  spec text = offset_text(offset)
+  claim if offset == 0 {
+    text.size == 0
+  } else {
+    text.size > 0 and not digits.has(text[0]) and parsed_int(text) == offset
+  }
+
+  number_has_digits(offset)
+}
+
+proof fn parts_are_found(notation: Notation, note: Note, text: [u8]) {
+  require is_written(notation, note, text)
+  claim has_parts(notation, note, text)
+
+  number_has_digits(note.degree.floor_div(notation.names.size))
+  offset_reads_back(note.offset)
+  name_end = name_text(notation, note).size
+  signs_end = name_end + note.accidental.sign.size
+  period_end = signs_end + period_text(notation, note).size
+  prove is_name(name_text(notation, note))
+  prove every byte in note.accidental.sign.bytes { accidental_signs.has(byte) }
+  prove text[..name_end] == name_text(notation, note)
+  prove text[name_end..signs_end] == note.accidental.sign
+  prove text[signs_end..period_end] == period_text(notation, note)
+  prove text[period_end..] == offset_text(note.offset)
+  prove text[signs_end] == '-' or digits.has(text[signs_end])
+  prove marks.has(text[name_end])
+  prove text.find_in(marks) == name_end
+  prove text.skip(name_end, accidental_signs) == signs_end
+  prove text.skip(signs_end + Int(text[signs_end] == '-'), digits) == period_end
+}
