@@ -4,5 +4,12 @@
 
 pub module
 
-part src/stack, src/scale, src/family, src/modes, src/spelling, src/notation, src/terms
+part src/stack
+part src/scale
+part src/family
+part src/modes
+part src/spelling
+part src/notation
+part src/melodies
+part src/terms
 part proofs/three_gaps, proofs/modes, proofs/spelling, proofs/notation

@@ -50,3 +50,41 @@ proof fn degree_fits(mode: Mode, periods: Int, within: Int, height: Int) {
   prove if periods > 0 { periods * spare >= 1 }
   prove if periods < 0 { periods * spare <= -spare }
 }
+
+proof fn degree_is_a_note(mode: Mode, degree: Int) {
+  require Int.min_value() <= degree <= Int.max_value()
+  claim has_pitch(mode, mode.degree_pitch(degree))
+
+  period = mode.scale.stack.period
+  within = degree.floor_mod(mode.scale.size)
+  heights_rise(mode, 0, within)
+  heights_rise(mode, within, within + 1)
+  heights_rise(mode, within, mode.scale.size)
+  no_note_inside_a_step(mode, within, mode.height(within))
+  remainder_is_unique(
+    mode.degree_pitch(degree),
+    period,
+    degree.floor_div(mode.scale.size),
+    mode.height(within),
+  )
+}
+
+proof fn remainder_is_unique(pitch: Int, period: Int, periods: Int, height: Int) {
+  require 0 <= height < period, pitch == periods * period + height
+  claim (pitch % period + period) % period == height
+}
+
+proof fn degrees_rise(mode: Mode, low: Int, high: Int) {
+  require Int.min_value() <= low <= high <= Int.max_value()
+  claim mode.degree_pitch(low) <= mode.degree_pitch(high)
+
+  size = mode.scale.size
+  prove low.floor_div(size) <= high.floor_div(size)
+  if low.floor_div(size) == high.floor_div(size) {
+    heights_rise(mode, low.floor_mod(size), high.floor_mod(size))
+  } else {
+    heights_rise(mode, low.floor_mod(size), size)
+    heights_rise(mode, 0, high.floor_mod(size))
+    mul_monotonic(low.floor_div(size) + 1, high.floor_div(size), mode.scale.stack.period)
+  }
+}

@@ -61,3 +61,10 @@ pub spec fn has_pitch(mode: Mode, pitch: Int) -> Bool {
   period = mode.scale.stack.period
   is_note(mode.scale, (mode.root() + (pitch % period + period) % period) % period)
 }
+
+// The outer mode has the same root, and at least as many notes of the same stack.
+pub spec fn is_inside(inner: Mode, outer: Mode) -> Bool {
+  inner.scale.stack == outer.scale.stack
+    and inner.scale.size <= outer.scale.size
+    and inner.root() == outer.root()
+}

@@ -1,0 +1,83 @@
+// Carries a melody from one mode to another, with the two roots at the same pitch.
+
+part of scales
+
+// The two modes divide the octave differently, so a pitch in one means something else in the other.
+pub data DifferentDivisions { from: Int, to: Int }
+
+DifferentDivisions is Shown {
+  fn text(self) -> Text {
+    "a melody in {@from} divisions can't keep its pitches in {@to}"
+  }
+}
+
+// Respells a melody in another mode, where it sounds the same. A pitch that the other mode lacks
+// gets an accidental or an offset.
+pub fn Mode.translate(self, melody: [Note], to: Mode, prefer: Prefer = :sharps) -> List<Note>
+    fails DifferentDivisions | OutOfRange {
+  claim succeeds
+    == (@scale.stack.divisions == to.scale.stack.divisions
+      and every note in melody { @pitch(note) succeeds })
+  claim if succeeds { result.size == melody.size }
+  claim if succeeds {
+    every i, note in melody { to.pitch(result[i]) == @pitch(note) }
+  }
+
+  // A descendant on the same root needs no accidentals for its ancestor's notes.
+  claim if succeeds and is_inside(self, to) {
+    every i, note in melody {
+      if note.is_plain() { result[i].is_plain() }
+    }
+  }
+
+  prove every note in melody {
+    if is_inside(self, to) and note.is_plain() and @pitch(note) returns pitch {
+      has_pitch(to, pitch)
+    }
+  } by {
+    degree_is_a_note(self, note.degree)
+  }
+
+  @check_divisions(to)
+  melody.map(note => to.spell(@pitch(note), prefer))
+}
+
+// Moves each note of a melody to the nearest degree of another mode, for an instrument that has no
+// other keys.
+pub fn Mode.fit(self, melody: [Note], to: Mode) -> List<Note>
+    fails DifferentDivisions | OutOfRange {
+  claim if succeeds { result.size == melody.size }
+  claim if succeeds {
+    every i, note in melody { result[i] == to.nearest(@pitch(note)) }
+  }
+
+  @check_divisions(to)
+  melody.map(note => to.nearest(@pitch(note)))
+}
+
+// Returns the degree that's nearest to a pitch, or the lower of two that are equally near.
+pub fn Mode.nearest(self, pitch: Int) -> Note {
+  claim result.is_plain()
+  claim every other: Int { @distance(result.degree, pitch) <= @distance(other, pitch) }
+
+  below = @degree_at_or_below(pitch)
+  prove every other: Int {
+    @degree_pitch(other) <= @degree_pitch(below) or @degree_pitch(other) >= @degree_pitch(below + 1)
+  } by {
+    if other <= below {
+      degrees_rise(self, other, below)
+    } else {
+      degrees_rise(self, below + 1, other)
+    }
+  }
+
+  is_above_nearer = @distance(below + 1, pitch) < @distance(below, pitch)
+  Note { degree: if is_above_nearer { below + 1 } else { below } }
+}
+
+fn Mode.distance(self, degree: Int, pitch: Int) -> i128 { (@degree_pitch(degree) - pitch).abs() }
+
+fn Mode.check_divisions(self, other: Mode) fails DifferentDivisions {
+  (from, to) = (@scale.stack.divisions, other.scale.stack.divisions)
+  if from != to { fail DifferentDivisions { from, to } }
+}
