@@ -12,7 +12,8 @@ DifferentDivisions is Shown {
 }
 
 // Respells a melody in another mode, where it sounds the same. A pitch that the other mode lacks
-// gets an accidental or an offset.
+// gets an accidental or an offset. Between modes of one size, a choice of a sharp or a flat goes to
+// the one that keeps the note's degree, and otherwise to `prefer`.
 pub fn Mode.translate(self, melody: [Note], to: Mode, prefer: Prefer = :sharps) -> List<Note>
     fails DifferentDivisions | OutOfRange {
   claim succeeds
@@ -39,7 +40,13 @@ pub fn Mode.translate(self, melody: [Note], to: Mode, prefer: Prefer = :sharps) 
   }
 
   @check_divisions(to)
-  melody.map(note => to.spell(@pitch(note), prefer))
+  melody.map(note => {
+    pitch = @pitch(note)
+    to.spell(
+      pitch,
+      if @scale.size == to.scale.size { to.side_of(note.degree, pitch) } else { prefer },
+    )
+  })
 }
 
 // Moves each note of a melody to the nearest degree of another mode, for an instrument that has no
@@ -73,6 +80,11 @@ pub fn Mode.nearest(self, pitch: Int) -> Note {
 
   is_above_nearer = @distance(below + 1, pitch) < @distance(below, pitch)
   Note { degree: if is_above_nearer { below + 1 } else { below } }
+}
+
+// The way from a degree to a pitch.
+fn Mode.side_of(self, degree: Int, pitch: Int) -> Prefer {
+  if @degree_pitch(degree) <= pitch { :sharps } else { :flats }
 }
 
 fn Mode.distance(self, degree: Int, pitch: Int) -> i128 { (@degree_pitch(degree) - pitch).abs() }

@@ -1,4 +1,4 @@
-import scales { DifferentDivisions, Mode, Note, OutOfRange, Stack }
+import scales { DifferentDivisions, Mode, Note, OutOfRange, Prefer, Stack }
 import ./samples { extreme_modes, major, small_modes }
 
 fn plain(degrees: [Int]) -> List<Note> { degrees.map(degree => Note { degree }) }
@@ -18,6 +18,14 @@ test "a note that the other scale lacks gets an accidental" {
 
   expect major(12, 7).translate([Note { degree: 0, offset: 1 }], pentatonic(), :flats)
     == [Note { degree: 1, accidental: :flat }]
+}
+
+test "Lydian has a sharp fourth and Locrian a flat fifth, though they sound the same" {
+  modes = major(12, 7).scale.modes()
+  prefer = each(Prefer.all)
+  expect modes[0].translate(plain([3]), modes[1], prefer)
+    == [Note { degree: 3, accidental: :sharp }]
+  expect modes[6].translate(plain([4]), modes[1], prefer) == [Note { degree: 4, accidental: :flat }]
 }
 
 test "fitting moves a note to the nearest degree, and down on a tie" {
