@@ -4,6 +4,9 @@
 
 pub module
 
+// Any Int may be a period or a pitch, so every sum and index has to be proved to fit.
+must only panic explicitly
+
 part src/stack
 part src/scale
 part src/family

@@ -104,7 +104,7 @@ fn Scale.of(stack: Stack, size: Int, neighbors: Neighbors) -> Scale {
 // is `rise` higher, or else note k - below, which is `fall` higher. If the scale has neither, the
 // step is `rise + fall`.
 data Neighbors { above: Int, rise: Int, below: Int, fall: Int }
-  where above > 0, rise > 0, below > 0, fall > 0
+  where above > 0, rise > 0, below > 0, fall > 0, above * fall + below * rise <= Int.max_value()
 
 // With two notes, note 1 is on both sides.
 fn Neighbors.first(stack: Stack) -> Neighbors {
@@ -119,6 +119,8 @@ fn Neighbors.full_size(self) -> Int { @above + @below }
 // Note `full_size` splits the wider of the two gaps, and so becomes a neighbor. This makes several
 // such splits of the same gap at once.
 fn Neighbors.split(self, times: Int) -> Neighbors {
+  require times > 0, times * min(@rise, @fall) < max(@rise, @fall)
+
   if @rise > @fall {
     Neighbors { ..self, above: @above + times * @below, rise: @rise - times * @fall }
   } else {
