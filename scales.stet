@@ -15,4 +15,4 @@ part src/spelling
 part src/notation
 part src/melodies
 part src/terms
-part proofs/three_gaps, proofs/modes, proofs/spelling, proofs/notation
+part proofs/three_gaps, proofs/family, proofs/modes, proofs/spelling, proofs/notation

@@ -247,20 +247,3 @@ proof fn period_is_tiled(stack: Stack, near: Neighbors) {
   require are_neighbors(stack, near)
   claim near.above + near.below + near.rise + near.fall - 2 <= stack.period
 }
-
-proof fn split_keeps_neighbors(stack: Stack, near: Neighbors) {
-  require are_neighbors(stack, near), near.rise != near.fall
-  claim are_neighbors(stack, near.split(1))
-
-  if near.rise > near.fall { rise_splits(stack, near, 1) } else { fall_splits(stack, near, 1) }
-}
-
-proof fn merge_keeps_neighbors(stack: Stack, near: Neighbors) {
-  require are_neighbors(stack, near), near.above != near.below
-  claim are_neighbors(stack, near.merge())
-
-  period_is_tiled(stack, near)
-  earlier = min(near.above, near.below)
-  unfolded(stack, near.parent_size() - earlier)
-  notes_add(stack, near.parent_size() - earlier, earlier)
-}

@@ -50,8 +50,10 @@ pub fn Stack.family(self, max_size: Int) -> List<Scale> {
 
 // Returns none for the two-note scale at the top of the tree.
 pub fn Scale.parent(self) -> Scale? {
+  claim (result is none) == (@size == 2)
   claim if result is some(parent) { parent.stack == @stack and parent.size < @size }
 
+  proof only_first_neighbors_match(@stack, @neighbors)
   if @neighbors.above == @neighbors.below { return none }
   proof merge_keeps_neighbors(@stack, @neighbors)
   Scale.of(@stack, @neighbors.parent_size(), @neighbors.merge())
@@ -59,11 +61,24 @@ pub fn Scale.parent(self) -> Scale? {
 
 // Returns the scales whose parent this is, smallest first.
 pub fn Scale.children(self) -> List<Scale> {
-  claim every child in result { child.stack == @stack and child.size > @size }
+  claim every child: Scale { result.has(child) == (child.parent() == self) }
+
+  prove every child: Scale { (child.parent() == self) == is_split_of(child, self) } by {
+    parent_is_merge(child, self)
+  }
 
   if @neighbors.rise == @neighbors.fall { return [] }
   proof split_keeps_neighbors(@stack, @neighbors)
-  @neighbors.split(1).scales(@stack, @stack.period)
+  children = @neighbors.split(1).scales(@stack, @stack.period)
+  prove every child: Scale {
+    if is_split_of(child, self) { children.has(child) }
+  } by {
+    if children.first_where(other => other.size == child.size) is some(other) {
+      scales_are_equal(child, other)
+    }
+  }
+
+  children
 }
 
 // The later neighbor was the first note that the parent lacked.
@@ -88,6 +103,7 @@ fn Neighbors.scales(self, stack: Stack, max_size: Int) -> List<Scale> {
   }
 
   claim every i in 1..result.size { result[i - 1].size < result[i].size }
+  claim every scale in result { scale.neighbors == self }
   claim every size in @parent_size() + 1..=max_size {
     if gives_two_steps(size, self) {
       any scale in result { scale.size == size }

@@ -31,6 +31,20 @@ OutOfRange is Shown {
 
 // Returns how many divisions a note is above the root.
 pub fn Mode.pitch(self, note: Note) -> Int fails OutOfRange {
+  spec exact = note.degree.floor_div(@scale.size) * @scale.stack.period
+    + @pitches()[note.degree.floor_mod(@scale.size)]
+    + note.accidental.chromas * (@scale.large_step - @scale.small_step)
+    + note.offset
+
+  claim if Int.min_value() <= exact <= Int.max_value() {
+    succeeds and result == exact
+  } else {
+    fails
+  }
+
+  claim if succeeds and note.is_plain() { has_pitch(self, result) }
+
+  proof degree_is_a_note(self, note.degree)
   Int.of(@wide_pitch(note)) else fail OutOfRange {}
 }
 
@@ -67,6 +81,8 @@ fn Mode.wide_pitch(self, note: Note) -> i128 {
 }
 
 fn Mode.degree_pitch(self, degree: Int) -> i128 {
+  claim -(1 << 126) <= result <= 1 << 126
+
   i128(degree.floor_div(@scale.size)) * @scale.stack.period + @height(degree.floor_mod(@scale.size))
 }
 

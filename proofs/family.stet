@@ -1,0 +1,47 @@
+// Shows that going down the family tree and going up it undo each other.
+
+part of scales
+
+proof fn split_keeps_neighbors(stack: Stack, near: Neighbors) {
+  require are_neighbors(stack, near), near.rise != near.fall
+  claim are_neighbors(stack, near.split(1))
+
+  if near.rise > near.fall { rise_splits(stack, near, 1) } else { fall_splits(stack, near, 1) }
+}
+
+proof fn merge_keeps_neighbors(stack: Stack, near: Neighbors) {
+  require are_neighbors(stack, near), near.above != near.below
+  claim are_neighbors(stack, near.merge())
+
+  period_is_tiled(stack, near)
+  earlier = min(near.above, near.below)
+  unfolded(stack, near.parent_size() - earlier)
+  notes_add(stack, near.parent_size() - earlier, earlier)
+}
+
+proof fn only_first_neighbors_match(stack: Stack, near: Neighbors) {
+  require are_neighbors(stack, near)
+  claim if near.above == near.below { near.above == 1 }
+}
+
+proof fn scales_are_equal(a: Scale, b: Scale) {
+  require a.stack == b.stack, a.size == b.size, a.neighbors == b.neighbors
+  claim a == b
+
+  prove a.large_step == b.large_step and a.small_step == b.small_step
+  prove a.large_count == b.large_count
+}
+
+spec fn is_split_of(child: Scale, parent: Scale) -> Bool {
+  child.stack == parent.stack
+    and parent.neighbors.rise != parent.neighbors.fall
+    and child.neighbors == parent.neighbors.split(1)
+}
+
+proof fn parent_is_merge(child: Scale, parent: Scale) {
+  claim (child.parent() == parent) == is_split_of(child, parent)
+
+  if child.parent() is some(found) and is_split_of(child, parent) {
+    scales_are_equal(found, parent)
+  }
+}
