@@ -12,3 +12,14 @@
 5. Spelling a note and reading it back gives the same pitch.
 6. A translated melody sounds the same as the original.
 7. A brighter mode never comes after a darker one.
+
+## Other rules
+- An interval that's negative or wider than the period is folded into it. One that's a whole number of periods is refused.
+- A size whose steps are all equal isn't in the family, so a family may be empty.
+- A mode is brighter if its pitches add up to more. Of two that tie, which only an uneven scale has, the one on the lower root comes first.
+- A pitch is spelled from the degree just below it with up to two sharps, or the one just above with up to two flats. The smallest offset wins, then the fewest accidentals, and then `prefer`, which is sharps unless it's given.
+- Between modes of one size, `translate` settles that last tie toward the note's own degree, and ignores `prefer`.
+- `nearest` and `fit` go down on a tie.
+- A period's number changes at the mode's root, and pitch 0 is the root in period 0. Text without that number is refused.
+- Letters start at A unless a root is given, and go on from Z to AA. Case matters.
+- A caller's names have to differ, and can't be empty or have a digit or any of `# b + -`, since they wouldn't read back.

@@ -1,3 +1,66 @@
 # scales
+A Stet package that stacks one interval around an octave, and finds the sizes at which the notes have just two kinds of step. It gives their family tree, step patterns, modes and note names, and carries melodies between them. Every pitch is a whole number of equal divisions of the octave.
 
-Stacks one interval around an octave to grow families of scales with two step sizes. SPEC.md says what it's for.
+Add it to a program with `stet add DIR music/scales`, where DIR is this folder.
+
+```stet
+import music/scales { Notation, Note, Stack }
+
+fn main() {
+  fifths = Stack(divisions: 12, interval: 7)
+  Console.print("{fifths.family(max_size: 7)}")  // [1L 1s, 2L 1s, 2L 3s, 5L 2s]
+
+  major = fifths.scale(7).modes()[1]  // This is the second brightest.
+  Console.print("{major} {major.steps()}")  // LLsLLLs [2, 2, 1, 2, 2, 2, 1]
+
+  names = Notation.lettered(major, root: "C")
+  Console.print(names.write(major.spell(54)))  // F#4
+  Console.print("{major.pitch(names.read("Gb4"))}")  // 54
+
+  pentatonic = fifths.scale(5).modes()[4]
+  tune = [0, 1, 2, 3, 4].map(degree => Note { degree })
+  translated = pentatonic.translate(tune, major)
+  Console.print(translated.map(note => names.write(note)).join(" "))  // C0 D0 E0 G0 A0
+}
+```
+
+demo/main.stet is a longer program to start from.
+
+## The calls
+| Call | What it gives |
+|-|-|
+| `Stack(divisions, interval, period)` | An interval to repeat. The period is an octave if it's left out, and may be narrower or wider. |
+| `stack.family(max_size)` | Every two-step scale of up to that many notes to a period, smallest first. |
+| `stack.scale(size)` | One of them. Any other size fails, and says why, as in `three_steps(3, 2, 1)`. |
+| `stack.cents(pitch)`, `stack.frequency(pitch, base)` | A pitch in cents, or as a frequency when pitch 0 has the frequency `base`. |
+| `scale.large_step`, `small_step`, `large_count`, `small_count` | Its two steps, and how many it has of each. |
+| `scale.is_even()` | Whether it's a moment of symmetry, in which no interval comes in three sizes. |
+| `scale.parent()`, `scale.children()` | Its place in the tree. The parent is the largest even scale that's smaller. |
+| `scale.notes()` | Its pitches in one period, rising from 0. |
+| `scale.modes()`, `scale.mode_on(root)` | Its modes, brightest first, or the one that starts on a given note. |
+| `mode.pattern()`, `mode.steps()`, `mode.pitches()` | One period as letters, as steps, or as pitches above the root. |
+| `mode.spell(pitch, prefer)`, `mode.pitch(note)` | Any pitch as a Note, and back. |
+| `mode.nearest(pitch)` | The nearest of the mode's own notes. |
+| `Notation.lettered(mode, root)`, `Notation(mode, names)` | Names for the degrees: letters, or your own. |
+| `notation.write(note)`, `notation.read(text)` | A Note as text, and back. |
+| `mode.translate(melody, to, prefer)` | The same pitches, spelled in another mode. |
+| `mode.fit(melody, to)` | Each note moved to the nearest that the other mode has. |
+
+A Note is a degree, an accidental and an offset. Degree 0 is the root, and degrees run on through the periods as a keyboard's keys do. A sharp adds the large step less the small one. An offset counts single divisions, for pitches that no accidental reaches. In text, the period's number comes before the offset, as in `C4`, `Bb-1` and `F#3+2`.
+
+A Note has a pitch in any mode. So to turn a major tune minor, or to hear it in 19 divisions, give the same Notes to that mode's `pitch`. `translate` and `fit` put the two roots at the same pitch, and need modes that divide the octave alike.
+
+A period or a pitch may be any size that an Int holds. Finding a scale doesn't list its notes, so it's quick at any size. Its notes, modes and names take memory for each note.
+
+## What's proved
+- The steps of every mode add up exactly to the period, and each is the scale's large or small step.
+- A size is offered exactly when its stacked notes have two kinds of step, both by `scale` and, up to the size asked for, by `family`. One with three never is.
+- `notes` lists just the stacked notes, and a child has every note of its parent. Every scale of more than two notes has a parent, and a scale's children are just those whose parent it is.
+- A scale has one mode on each note, and no mode's pitches add up to more than those of the one before it.
+- Any pitch that's spelled, written and read back is the same pitch. It has no accidental or offset exactly when it's one of the mode's notes.
+- A translated melody has the same pitches. It's refused only if the divisions differ or a pitch doesn't fit in an Int. A note with no accidental or offset still has none in a larger scale of the same stack on the same root.
+- No degree is nearer to a pitch than the one that `nearest` or `fit` chooses.
+- No sum overflows, and no index is out of range.
+
+## What's only tested
+The tests compare every size of every small stack with a plain model, and try the ends of Int's range. They alone cover `is_even`, which smaller scale is the parent, the letters of a pattern, the reasons given for a refusal, which of several spellings is chosen, how ties are broken, which names are accepted, and cents and frequencies.
