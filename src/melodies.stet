@@ -16,9 +16,7 @@ DifferentDivisions is Shown {
 // the one that keeps the note's degree, and otherwise to `prefer`.
 pub fn Mode.translate(self, melody: [Note], to: Mode, prefer: Prefer = :sharps) -> List<Note>
     fails DifferentDivisions | OutOfRange {
-  claim succeeds
-    == (@scale.stack.divisions == to.scale.stack.divisions
-      and every note in melody { @pitch(note) succeeds })
+  claim succeeds == can_carry(self, melody, to)
   claim if succeeds { result.size == melody.size }
   claim if succeeds {
     every i, note in melody { to.pitch(result[i]) == @pitch(note) }
@@ -53,6 +51,7 @@ pub fn Mode.translate(self, melody: [Note], to: Mode, prefer: Prefer = :sharps) 
 // other keys.
 pub fn Mode.fit(self, melody: [Note], to: Mode) -> List<Note>
     fails DifferentDivisions | OutOfRange {
+  claim succeeds == can_carry(self, melody, to)
   claim if succeeds { result.size == melody.size }
   claim if succeeds {
     every i, note in melody { result[i] == to.nearest(@pitch(note)) }
@@ -65,7 +64,9 @@ pub fn Mode.fit(self, melody: [Note], to: Mode) -> List<Note>
 // Returns the degree that's nearest to a pitch, or the lower of two that are equally near.
 pub fn Mode.nearest(self, pitch: Int) -> Note {
   claim result.is_plain()
-  claim every other: Int { @distance(result.degree, pitch) <= @distance(other, pitch) }
+  claim every other: Int {
+    is_as_near(pitch, @degree_pitch(result.degree), @degree_pitch(other))
+  }
 
   below = @degree_at_or_below(pitch)
   prove every other: Int {

@@ -68,3 +68,13 @@ pub spec fn is_inside(inner: Mode, outer: Mode) -> Bool {
     and inner.scale.size <= outer.scale.size
     and inner.root() == outer.root()
 }
+
+// A melody can go to any mode that divides the octave alike, if its pitches fit in an Int.
+pub spec fn can_carry(from: Mode, melody: [Note], to: Mode) -> Bool {
+  from.scale.stack.divisions == to.scale.stack.divisions
+    and every note in melody { from.pitch(note) succeeds }
+}
+
+pub spec fn is_as_near(target: Int, chosen: Int, other: Int) -> Bool {
+  max(chosen - target, target - chosen) <= max(other - target, target - other)
+}
