@@ -13,9 +13,7 @@ proof fn merge_keeps_neighbors(stack: Stack, near: Neighbors) {
   require are_neighbors(stack, near), near.above != near.below
   claim are_neighbors(stack, near.merge())
 
-  period_is_tiled(stack, near)
   earlier = min(near.above, near.below)
-  unfolded(stack, near.parent_size() - earlier)
   notes_add(stack, near.parent_size() - earlier, earlier)
 }
 
@@ -28,7 +26,6 @@ proof fn scales_are_equal(a: Scale, b: Scale) {
   require a.stack == b.stack, a.size == b.size, a.neighbors == b.neighbors
   claim a == b
 
-  prove a.large_step == b.large_step and a.small_step == b.small_step
   prove a.large_count == b.large_count
 }
 

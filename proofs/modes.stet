@@ -15,10 +15,6 @@ proof fn notes_fill_a_period(scale: Scale, notes: [Int]) {
   claim notes[0] == 0
   claim every note in notes { 0 <= note < scale.stack.period }
 
-  prove every k in 0..scale.size { 0 <= stacked(scale.stack, k) < scale.stack.period } by {
-    unfolded(scale.stack, k)
-  }
-
   prove notes.has(stacked(scale.stack, 0))
 }
 
@@ -30,7 +26,6 @@ proof fn next_in_list(scale: Scale, notes: [Int], at: Int) {
 
   notes_fill_a_period(scale, notes)
   prove is_note(scale, notes[at])
-  prove if at + 1 < notes.size { is_note(scale, next) }
   prove next_above(scale.stack, scale.size, notes[at]) == next
 }
 

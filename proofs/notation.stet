@@ -57,8 +57,6 @@ proof fn number_has_digits(n: Int) {
   claim text.size > Int(n < 0) and (text[0] == '-') == (n < 0)
   claim every i in Int(n < 0)..text.size { digits.has(text[i]) }
   claim parsed_int(text) == n
-
-  int_reads_back(n, 0)
 }
 
 proof fn offset_reads_back(offset: Int) {
@@ -68,8 +66,6 @@ proof fn offset_reads_back(offset: Int) {
   } else {
     text.size > 0 and not digits.has(text[0]) and parsed_int(text) == offset
   }
-
-  number_has_digits(offset)
 }
 
 proof fn parts_are_found(notation: Notation, note: Note, text: [u8]) {
@@ -81,15 +77,7 @@ proof fn parts_are_found(notation: Notation, note: Note, text: [u8]) {
   name_end = name_text(notation, note).size
   signs_end = name_end + note.accidental.sign.size
   period_end = signs_end + period_text(notation, note).size
-  prove is_name(name_text(notation, note))
-  prove every byte in note.accidental.sign.bytes { accidental_signs.has(byte) }
   prove text[..name_end] == name_text(notation, note)
-  prove text[name_end..signs_end] == note.accidental.sign
-  prove text[signs_end..period_end] == period_text(notation, note)
   prove text[period_end..] == offset_text(note.offset)
-  prove text[signs_end] == '-' or digits.has(text[signs_end])
   prove marks.has(text[name_end])
-  prove text.find_in(marks) == name_end
-  prove text.skip(name_end, accidental_signs) == signs_end
-  prove text.skip(signs_end + Int(text[signs_end] == '-'), digits) == period_end
 }

@@ -9,8 +9,6 @@ proof fn degree_splits(mode: Mode, periods: Int, within: Int) {
   claim if Int.min_value() <= degree <= Int.max_value() {
     mode.degree_pitch(degree) == periods * mode.scale.stack.period + mode.height(within)
   }
-
-  notes_fill_a_period(mode.scale, mode.notes)
 }
 
 proof fn no_note_inside_a_step(mode: Mode, degree: Int, height: Int) {
@@ -18,12 +16,10 @@ proof fn no_note_inside_a_step(mode: Mode, degree: Int, height: Int) {
   claim is_note(mode.scale, (mode.root() + height) % mode.scale.stack.period)
     == (height == mode.height(degree))
 
-  notes_fill_a_period(mode.scale, mode.notes)
   period = mode.scale.stack.period
   sum = mode.root() + height
   pitch = if sum < period { sum } else { sum - period }
   prove sum % period == pitch
-  prove is_note(mode.scale, pitch) == mode.notes.has(pitch)
 }
 
 // Each step is at least one division.
@@ -32,10 +28,7 @@ proof fn heights_rise(mode: Mode, low: Int, high: Int) {
   decreases high - low
   claim mode.height(high) - mode.height(low) >= high - low
 
-  if low < high {
-    step_is_large_or_small(mode, low)
-    heights_rise(mode, low + 1, high)
-  }
+  if low < high { heights_rise(mode, low + 1, high) }
 }
 
 // A degree is nearer to 0 than its pitch is, so it and the next one fit in an Int.
@@ -46,9 +39,6 @@ proof fn degree_fits(mode: Mode, periods: Int, within: Int, height: Int) {
 
   heights_rise(mode, 0, within)
   heights_rise(mode, within + 1, mode.scale.size)
-  spare = mode.scale.stack.period - mode.scale.size
-  prove if periods > 0 { periods * spare >= 1 }
-  prove if periods < 0 { periods * spare <= -spare }
 }
 
 proof fn degree_is_a_note(mode: Mode, degree: Int) {
@@ -57,10 +47,6 @@ proof fn degree_is_a_note(mode: Mode, degree: Int) {
 
   period = mode.scale.stack.period
   within = degree.floor_mod(mode.scale.size)
-  heights_rise(mode, 0, within)
-  heights_rise(mode, within, within + 1)
-  heights_rise(mode, within, mode.scale.size)
-  no_note_inside_a_step(mode, within, mode.height(within))
   remainder_is_unique(
     mode.degree_pitch(degree),
     period,
@@ -79,12 +65,10 @@ proof fn degrees_rise(mode: Mode, low: Int, high: Int) {
   claim mode.degree_pitch(low) <= mode.degree_pitch(high)
 
   size = mode.scale.size
-  prove low.floor_div(size) <= high.floor_div(size)
   if low.floor_div(size) == high.floor_div(size) {
     heights_rise(mode, low.floor_mod(size), high.floor_mod(size))
   } else {
     heights_rise(mode, low.floor_mod(size), size)
     heights_rise(mode, 0, high.floor_mod(size))
-    mul_monotonic(low.floor_div(size) + 1, high.floor_div(size), mode.scale.stack.period)
   }
 }

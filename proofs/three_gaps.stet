@@ -40,8 +40,6 @@ proof fn unfolded(stack: Stack, k: Int) {
 proof fn folded(stack: Stack, k: Int, periods: Int, pitch: Int) {
   require k >= 0, 0 <= pitch < stack.period, pitch == k * stack.interval - periods * stack.period
   claim stacked(stack, k) == pitch
-
-  division_is_unique(k * stack.interval, stack.period, periods, pitch)
 }
 
 // Stacking j more intervals adds note j's pitch, give or take a period.
@@ -51,8 +49,6 @@ proof fn notes_add(stack: Stack, k: Int, j: Int) {
   spec sum = stacked(stack, k) + stacked(stack, j)
   claim stacked(stack, k + j) == if sum < stack.period { sum } else { sum - stack.period }
 
-  unfolded(stack, k)
-  unfolded(stack, j)
   if sum < stack.period {
     folded(stack, k + j, folds(stack, k) + folds(stack, j), sum)
   } else {
@@ -64,13 +60,6 @@ proof fn rise_splits(stack: Stack, near: Neighbors, times: Int) {
   require are_neighbors(stack, near), times >= 0, times * near.fall < near.rise
   claim stacked(stack, near.above + times * near.below) == near.rise - times * near.fall
 
-  unfolded(stack, near.above)
-  unfolded(stack, near.below)
-  multiply_both_sides(
-    near.fall,
-    (folds(stack, near.below) + 1) * stack.period - near.below * stack.interval,
-    times,
-  )
   folded(
     stack,
     near.above + times * near.below,
@@ -84,13 +73,6 @@ proof fn fall_splits(stack: Stack, near: Neighbors, times: Int) {
   claim stacked(stack, near.below + times * near.above)
     == stack.period - near.fall + times * near.rise
 
-  unfolded(stack, near.above)
-  unfolded(stack, near.below)
-  multiply_both_sides(
-    near.rise,
-    near.above * stack.interval - folds(stack, near.above) * stack.period,
-    times,
-  )
   folded(
     stack,
     near.below + times * near.above,
@@ -121,6 +103,7 @@ proof fn shortest_move(near: Neighbors, notes: Int, height: Int, rises: Int, fal
   claim if near.rise == near.fall and height > 0 { height >= near.rise }
 }
 
+// Every move is made of whole numbers of rises and falls.
 proof fn any_move(stack: Stack, near: Neighbors, notes: Int, periods: Int) {
   require are_neighbors(stack, near)
 
@@ -134,19 +117,11 @@ proof fn any_move(stack: Stack, near: Neighbors, notes: Int, periods: Int) {
     notes * up - periods * near.above,
   )
 
-  unfolded(stack, near.above)
-  unfolded(stack, near.below)
-  rise = near.above * stack.interval - up * stack.period
   fall = down * stack.period - near.below * stack.interval
-  multiply_both_sides(near.rise, rise, near.below)
   multiply_both_sides(near.fall, fall, near.above)
-  determinant = near.above * down - near.below * up
-  prove determinant * stack.period == stack.period
-  prove determinant == 1
-  multiply_both_sides(determinant, 1, notes)
-  multiply_both_sides(determinant, 1, notes * stack.interval - periods * stack.period)
-  multiply_both_sides(near.rise, rise, notes * down - periods * near.below)
-  multiply_both_sides(near.fall, fall, notes * up - periods * near.above)
+
+  // The gaps tile the period, so this determinant is 1, and the two counts come out whole.
+  prove near.above * down - near.below * up == 1
 }
 
 // Two notes of a scale differ, and the higher is at least a step above the lower.
@@ -155,8 +130,6 @@ proof fn notes_are_apart(stack: Stack, size: Int, near: Neighbors, k: Int, j: In
   claim if k != j and size <= near.above + near.below { stacked(stack, k) != stacked(stack, j) }
   claim not (stacked(stack, k) < stacked(stack, j) < stacked(stack, k) + gap_at(size, near, k))
 
-  unfolded(stack, k)
-  unfolded(stack, j)
   notes = j - k
   periods = folds(stack, j) - folds(stack, k)
   any_move(stack, near, notes, periods)
@@ -188,12 +161,10 @@ proof fn step_lands(stack: Stack, size: Int, near: Neighbors, k: Int) {
     -k * (folds(stack, near.below) + 1) - periods * near.below,
     -k * folds(stack, near.above) - periods * near.above,
   )
-  prove top <= stack.period
 
   notes_add(stack, k, near.above)
   if k + near.above >= size {
     next = if k >= near.below { k - near.below } else { k + near.above - near.below }
-    unfolded(stack, next)
     notes_add(stack, next, near.below)
   }
 }

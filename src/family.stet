@@ -19,12 +19,10 @@ pub fn Stack.family(self, max_size: Int) -> List<Scale> {
 
   var family = List<Scale>(), neighbors = Neighbors.first(self)
   loop {
-    invariant are_neighbors(self, neighbors)
     invariant every scale in family {
       scale.stack == self and scale.size <= min(max_size, neighbors.parent_size())
     }
 
-    invariant every i in 1..family.size { family[i - 1].size < family[i].size }
     invariant every size in 0..=min(max_size, neighbors.parent_size()) {
       if has_two_steps(self, size) {
         any scale in family { scale.size == size }

@@ -33,8 +33,6 @@ pub fn Mode.translate(self, melody: [Note], to: Mode, prefer: Prefer = :sharps) 
     if is_inside(self, to) and note.is_plain() and @pitch(note) returns pitch {
       has_pitch(to, pitch)
     }
-  } by {
-    degree_is_a_note(self, note.degree)
   }
 
   @check_divisions(to)

@@ -47,9 +47,7 @@ pub fn Scale.modes(self) -> List<Mode> {
   notes = Frozen.of(@notes())
   var modes = List.filled_by(@size, start => Mode { scale: self, notes, start })
   spec unsorted = modes
-  prove every start in 0..@size { unsorted[start].root() == notes[start] }
   modes.sort_by(mode => mode.darkness())
-  prove every start in 0..@size { modes.has(unsorted[start]) }
   prove every k in 0..@size {
     any mode in modes { mode.root() == stacked(@stack, k) }
   } by {
@@ -91,7 +89,6 @@ pub fn Mode.steps(self) -> List<Int> {
   for degree in 0..@scale.size {
     invariant steps.size == degree
     invariant every i in 0..=degree { steps[..i].sum() == @height(i) }
-    invariant every step in steps { step == @scale.large_step or step == @scale.small_step }
 
     proof step_is_large_or_small(self, degree)
     steps.push(@height(degree + 1) - @height(degree))

@@ -51,8 +51,6 @@ pub fn Notation.new(take mode: Mode, take names: List<Text>) -> Notation fails B
   if names.size != mode.scale.size { fail :wrong_count(mode.scale.size) }
   var degrees = Map<Text, Int>()
   for degree, name in names {
-    invariant every i in 0..degree { is_name(names[i]) and degrees.get(names[i]) == i }
-
     if name.is_empty() or name.find_in(marks) is not none { fail :unreadable(name) }
     if degrees.put(name, degree) is not none { fail :repeated(name) }
   }

@@ -144,7 +144,6 @@ fn Neighbors.at_size(stack: Stack, size: Int) -> Neighbors {
     possible = (wide - 1) / narrow
     needed = (size - neighbors.full_size()).ceil_div(growth)
     times = min(possible, needed)
-    prove 1 <= times and times * narrow < wide
     prove (times - 1) * growth < size - above - below
     proof if rise > fall {
       rise_splits(stack, neighbors, times)

@@ -95,6 +95,7 @@ fn Mode.degree_at_or_below(self, pitch: Int) -> Int {
   (periods, height) = (pitch.floor_div(period), pitch.floor_mod(period))
   var low = 0, high = @scale.size
   while high - low > 1 {
+    // A binary search for the step that the height is in.
     invariant 0 <= low < high <= @scale.size and @height(low) <= height < @height(high)
 
     middle = (low + high) / 2
