@@ -121,7 +121,9 @@ proof fn any_move(stack: Stack, near: Neighbors, notes: Int, periods: Int) {
   multiply_both_sides(near.fall, fall, near.above)
 
   // The gaps tile the period, so this determinant is 1, and the two counts come out whole.
-  prove near.above * down - near.below * up == 1
+  determinant = near.above * down - near.below * up
+  prove determinant * stack.period == stack.period
+  prove determinant == 1
 }
 
 // Two notes of a scale differ, and the higher is at least a step above the lower.

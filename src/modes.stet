@@ -48,6 +48,12 @@ pub fn Scale.modes(self) -> List<Mode> {
   var modes = List.filled_by(@size, start => Mode { scale: self, notes, start })
   spec unsorted = modes
   modes.sort_by(mode => mode.darkness())
+
+  // Sorting loses no mode, so each note is still a root.
+  prove every start in 0..@size {
+    unsorted[start].root() == notes[start] and modes.has(unsorted[start])
+  }
+
   prove every k in 0..@size {
     any mode in modes { mode.root() == stacked(@stack, k) }
   } by {
