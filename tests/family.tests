@@ -1,4 +1,5 @@
 import scales { Scale, Stack }
+import ./samples { small_stacks }
 import ./model
 
 fn sizes(family: [Scale]) -> List<Int> { family.map(scale => scale.size) }
@@ -22,8 +23,8 @@ test "a family may be empty" {
 }
 
 test "a family has just the sizes with two kinds of step" {
-  for (interval, period) in model.small_stacks(30) {
-    stack = Stack(period, interval)
+  for stack in small_stacks(30) {
+    (interval, period) = (stack.interval, stack.period)
     var expected = List<Scale>()
     for size in 1..=period + 1 {
       steps = model.steps(model.notes(interval, period, size), period)
@@ -36,8 +37,9 @@ test "a family has just the sizes with two kinds of step" {
 }
 
 test "parents and children agree, and a child keeps its parent's notes" {
-  for (interval, period) in model.small_stacks(30) {
-    family = Stack(period, interval).family(period)
+  for stack in small_stacks(30) {
+    (interval, period) = (stack.interval, stack.period)
+    family = stack.family(period)
     for i, scale in family {
       expect scale.parent() == family[..i].filter(other => other.is_even()).last()
       expect scale.children() == family.filter(other => other.parent() == scale)

@@ -34,3 +34,13 @@ pub fn small_stacks(max_period: Int) -> List<(Int, Int)> {
 pub fn from_root(pitches: [Int], root: Int, period: Int) -> List<Int> {
   pitches.map(pitch => (pitch - root).floor_mod(period)).sorted()
 }
+
+// Whether the intervals that span each number of steps come in at most two sizes.
+pub fn is_even(pitches: [Int], period: Int) -> Bool {
+  size = pitches.size
+  every span in 1..size {
+    kinds(
+      List.filled_by(size, i => (pitches[(i + span) % size] - pitches[i]).floor_mod(period))
+    ).size <= 2
+  }
+}

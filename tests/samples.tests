@@ -3,9 +3,20 @@
 import scales { Mode, Scale, Stack }
 import ./model
 
+// Each period comes as an octave, and as that many of 12 divisions, so that a test notices if one
+// is mistaken for the other.
+pub fn small_stacks(max_period: Int) -> List<Stack> {
+  var stacks = List<Stack>()
+  for (interval, period) in model.small_stacks(max_period) {
+    stacks.push(Stack(period, interval))
+    if period != 12 { stacks.push(Stack(12, interval, period)) }
+  }
+
+  stacks
+}
+
 pub fn small_scales(max_period: Int) -> List<Scale> {
-  model.small_stacks(max_period)
-    .flat_map(((interval, period)) => Stack(period, interval).family(period))
+  small_stacks(max_period).flat_map(stack => stack.family(stack.period))
 }
 
 pub fn small_modes(max_period: Int) -> List<Mode> {

@@ -1,4 +1,5 @@
-import scales { Stack }
+import scales { Scale, Stack }
+import ./samples { small_scales, small_stacks }
 import ./model
 
 test "seven fifths make the diatonic scale" {
@@ -44,8 +45,8 @@ fn expect_as_modeled(stack: Stack, size: Int) {
 }
 
 test "every size of every small stack has the steps that stacking gives" {
-  for (interval, period) in model.small_stacks(36) {
-    for size in 2..=period + 1 { expect_as_modeled(Stack(period, interval), size) }
+  for stack in small_stacks(36) {
+    for size in 2..=stack.period + 1 { expect_as_modeled(stack, size) }
   }
 }
 
@@ -54,20 +55,19 @@ test "so do the first sizes of any stack" (interval: Int, period: Int) {
   for size in 2..=20 { expect_as_modeled(stack, size) }
 }
 
-test "a scale is even if no interval comes in three sizes" {
-  for (interval, period) in model.small_stacks(20) {
-    for size in 2..period {
-      scale = Stack(period, interval).scale(size) catch _ { continue }
-      notes = model.notes(interval, period, size)
-      is_even = every span in 1..size {
-        model.kinds(
-          List.filled_by(size, i => (notes[(i + span) % size] - notes[i]).floor_mod(period))
-        ).size <= 2
-      }
+fn expect_even_as_modeled(scale: Scale) {
+  period = scale.stack.period
+  expect scale.is_even()
+    == model.is_even(model.notes(scale.stack.interval, period, scale.size), period)
+}
 
-      expect scale.is_even() == is_even
-    }
-  }
+test "a scale is even if no interval comes in three sizes" {
+  for scale in small_scales(24) { expect_even_as_modeled(scale) }
+}
+
+test "so are the first scales of any stack" (interval: Int, period: Int) {
+  stack = Stack(12, interval, period) catch _ { return }
+  for scale in stack.family(max_size: 20) { expect_even_as_modeled(scale) }
 }
 
 test "the largest period is quick, and doesn't overflow" {
