@@ -22,6 +22,26 @@ proof fn no_note_inside_a_step(mode: Mode, degree: Int, height: Int) {
   prove sum % period == pitch
 }
 
+proof fn listed_exactly_when_a_note(mode: Mode, pitch: Int) {
+  require 0 <= pitch < mode.scale.stack.period
+  claim mode.pitches().has(pitch) == has_pitch(mode, pitch)
+
+  period = mode.scale.stack.period
+  notes_fill_a_period(mode.scale, mode.notes)
+  prove (pitch % period + period) % period == pitch
+  if mode.pitches().find(pitch) is some(degree) {
+    heights_rise(mode, degree, degree + 1)
+    no_note_inside_a_step(mode, degree, pitch)
+  }
+
+  sum = mode.root() + pitch
+  prove sum % period == if sum < period { sum } else { sum - period }
+  if mode.notes.find(sum % period) is some(at) {
+    degree = if at >= mode.start { at - mode.start } else { at - mode.start + mode.scale.size }
+    prove mode.pitches()[degree] == pitch
+  }
+}
+
 // Each step is at least one division.
 proof fn heights_rise(mode: Mode, low: Int, high: Int) {
   require 0 <= low <= high <= mode.scale.size

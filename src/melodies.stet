@@ -63,7 +63,7 @@ pub fn Mode.fit(self, melody: [Note], to: Mode) -> List<Note>
 pub fn Mode.nearest(self, pitch: Int) -> Note {
   claim result.is_plain()
   claim every other: Int {
-    is_as_near(pitch, @degree_pitch(result.degree), @degree_pitch(other))
+    is_as_near(pitch, pitch_of(self, result), pitch_of_degree(self, other))
   }
 
   below = @degree_at_or_below(pitch)

@@ -85,6 +85,21 @@ pub fn Mode.root(self) -> Int { @notes[@start] }
 // Returns the pitches of one period, rising from 0 at the root.
 pub fn Mode.pitches(self) -> List<Int> { List.filled_by(@scale.size, degree => @height(degree)) }
 
+// Other claims measure by `pitches`, so this ties it to the stack. It has the notes as they're
+// heard from the root, each once and in order, and nothing else.
+pub proof fn pitches_are_the_notes(mode: Mode) {
+  spec pitches = mode.pitches()
+  spec period = mode.scale.stack.period
+
+  claim pitches.size == mode.scale.size and pitches[0] == 0 and pitches[pitches.size - 1] < period
+  claim every i in 1..pitches.size { pitches[i - 1] < pitches[i] }
+  claim every pitch in 0..period { pitches.has(pitch) == has_pitch(mode, pitch) } by {
+    listed_exactly_when_a_note(mode, pitch)
+  }
+
+  notes_fill_a_period(mode.scale, mode.notes)
+}
+
 // Returns the steps that lead from the root to the root a period higher.
 pub fn Mode.steps(self) -> List<Int> {
   claim result.size == @scale.size and result.sum() == @scale.stack.period

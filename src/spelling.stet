@@ -17,7 +17,11 @@ pub table Accidental | chromas: Int | sign: Str {
 pub data Note { degree: Int, accidental: Accidental = :natural, offset: Int = 0 }
 
 // Whether it's one of the mode's own degrees, unaltered.
-pub fn Note.is_plain(self) -> Bool { @accidental == :natural and @offset == 0 }
+pub fn Note.is_plain(self) -> Bool {
+  claim result == (self == Note { degree: @degree })
+
+  @accidental == :natural and @offset == 0
+}
 
 // Which way to spell a pitch that's as easy to reach from below as from above.
 pub type Prefer = sharps | flats
@@ -31,10 +35,7 @@ OutOfRange is Shown {
 
 // Returns how many divisions a note is above the root.
 pub fn Mode.pitch(self, note: Note) -> Int fails OutOfRange {
-  spec exact = note.degree.floor_div(@scale.size) * @scale.stack.period
-    + @pitches()[note.degree.floor_mod(@scale.size)]
-    + note.accidental.chromas * (@scale.large_step - @scale.small_step)
-    + note.offset
+  spec exact = pitch_of(self, note)
 
   claim if Int.min_value() <= exact <= Int.max_value() {
     succeeds and result == exact
@@ -82,6 +83,7 @@ fn Mode.wide_pitch(self, note: Note) -> i128 {
 
 fn Mode.degree_pitch(self, degree: Int) -> i128 {
   claim -(1 << 126) <= result <= 1 << 126
+  claim result == pitch_of_degree(self, degree)
 
   i128(degree.floor_div(@scale.size)) * @scale.stack.period + @height(degree.floor_mod(@scale.size))
 }

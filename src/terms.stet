@@ -62,6 +62,30 @@ pub spec fn has_pitch(mode: Mode, pitch: Int) -> Bool {
   is_note(mode.scale, (mode.root() + (pitch % period + period) % period) % period)
 }
 
+// How far a degree is above the root, however far that is.
+pub spec fn pitch_of_degree(mode: Mode, degree: Int) -> Int {
+  degree.floor_div(mode.scale.size) * mode.scale.stack.period
+    + mode.pitches()[degree.floor_mod(mode.scale.size)]
+}
+
+// How far a note is above the root. Each sharp adds the large step less the small one.
+pub spec fn pitch_of(mode: Mode, note: Note) -> Int {
+  pitch_of_degree(mode, note.degree)
+    + sharps_in(note.accidental) * (mode.scale.large_step - mode.scale.small_step)
+    + note.offset
+}
+
+// A flat counts as -1.
+pub spec fn sharps_in(accidental: Accidental) -> Int {
+  match accidental {
+    :double_flat => -2
+    :flat => -1
+    :natural => 0
+    :sharp => 1
+    :double_sharp => 2
+  }
+}
+
 // The outer mode has the same root, and at least as many notes of the same stack.
 pub spec fn is_inside(inner: Mode, outer: Mode) -> Bool {
   inner.scale.stack == outer.scale.stack
