@@ -81,8 +81,8 @@ proof fn remainder_is_unique(pitch: Int, period: Int, periods: Int, height: Int)
 }
 
 proof fn degrees_rise(mode: Mode, low: Int, high: Int) {
-  require Int.min_value() <= low <= high <= Int.max_value()
-  claim mode.degree_pitch(low) <= mode.degree_pitch(high)
+  require low <= high
+  claim pitch_of_degree(mode, low) <= pitch_of_degree(mode, high)
 
   size = mode.scale.size
   if low.floor_div(size) == high.floor_div(size) {
@@ -90,5 +90,19 @@ proof fn degrees_rise(mode: Mode, low: Int, high: Int) {
   } else {
     heights_rise(mode, low.floor_mod(size), size)
     heights_rise(mode, 0, high.floor_mod(size))
+  }
+}
+
+proof fn spelling_is_from_a_neighbor(mode: Mode, pitch: Int, below: Int, note: Note) {
+  require pitch_of_degree(mode, below) <= pitch < pitch_of_degree(mode, below + 1)
+  require is_spelling(mode, pitch, note)
+  claim note.degree == below or note.degree == below + 1
+
+  if note.degree < below {
+    degrees_rise(mode, note.degree, below)
+    degrees_rise(mode, note.degree + 1, below)
+  } else if note.degree > below + 1 {
+    degrees_rise(mode, below + 1, note.degree)
+    degrees_rise(mode, below + 1, note.degree - 1)
   }
 }

@@ -54,8 +54,27 @@ pub fn Mode.pitch(self, note: Note) -> Int fails OutOfRange {
 pub fn Mode.spell(self, pitch: Int, prefer: Prefer = :sharps) -> Note {
   claim @pitch(result) == pitch
   claim result.is_plain() == has_pitch(self, pitch)
+  claim is_spelling(self, pitch, result)
+
+  // No other spelling is simpler, and `prefer` only settles a tie.
+  claim every other: Note {
+    if is_spelling(self, pitch, other) and other != result and not is_simpler(result, other) {
+      not is_simpler(other, result)
+        and if prefer == :sharps {
+          result.degree < other.degree
+        } else {
+          result.degree > other.degree
+        }
+    }
+  }
 
   below = @degree_at_or_below(pitch)
+  prove every other: Note {
+    if is_spelling(self, pitch, other) { other.degree == below or other.degree == below + 1 }
+  } by {
+    spelling_is_from_a_neighbor(self, pitch, below, other)
+  }
+
   above = below + 1
   preferred = if prefer == :sharps { below } else { above }
   candidates = [

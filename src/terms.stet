@@ -86,6 +86,29 @@ pub spec fn sharps_in(accidental: Accidental) -> Int {
   }
 }
 
+// The note has the pitch, and gets there by sharps from the degree at or below it, or by flats from
+// the next one.
+pub spec fn is_spelling(mode: Mode, pitch: Int, note: Note) -> Bool {
+  from = pitch_of_degree(mode, note.degree)
+  pitch_of(mode, note) == pitch
+    and if from <= pitch {
+      sharps_in(note.accidental) >= 0 and pitch < pitch_of_degree(mode, note.degree + 1)
+    } else {
+      sharps_in(note.accidental) <= 0 and pitch_of_degree(mode, note.degree - 1) <= pitch
+    }
+}
+
+// It has a smaller offset, or else as small an offset and fewer sharps or flats.
+pub spec fn is_simpler(note: Note, other: Note) -> Bool {
+  if magnitude(note.offset) != magnitude(other.offset) {
+    magnitude(note.offset) < magnitude(other.offset)
+  } else {
+    magnitude(sharps_in(note.accidental)) < magnitude(sharps_in(other.accidental))
+  }
+}
+
+pub spec fn magnitude(number: Int) -> Int { max(number, -number) }
+
 // The outer mode has the same root, and at least as many notes of the same stack.
 pub spec fn is_inside(inner: Mode, outer: Mode) -> Bool {
   inner.scale.stack == outer.scale.stack
@@ -100,5 +123,5 @@ pub spec fn can_carry(from: Mode, melody: [Note], to: Mode) -> Bool {
 }
 
 pub spec fn is_as_near(target: Int, chosen: Int, other: Int) -> Bool {
-  max(chosen - target, target - chosen) <= max(other - target, target - other)
+  magnitude(chosen - target) <= magnitude(other - target)
 }

@@ -1,5 +1,5 @@
-// A slow, plain version of the package, written from the words of SPEC.md. It calls none of the
-// package's code.
+// A slow, plain version of the package, written from the words of SPEC.md and NOTES.md. It calls
+// none of the package's code.
 
 // Repeats the interval, folds each result into the period, and returns the different ones in order.
 pub fn notes(interval: Int, period: Int, size: Int) -> List<Int> {
@@ -43,4 +43,30 @@ pub fn is_even(pitches: [Int], period: Int) -> Bool {
       List.filled_by(size, i => (pitches[(i + span) % size] - pitches[i]).floor_mod(period))
     ).size <= 2
   }
+}
+
+// A flat counts as -1 sharps.
+pub data Spelling { degree: Int, sharps: Int, offset: Int }
+
+// Returns the spellings that have the smallest offset, and of those the fewest accidentals. If two
+// tie, the one from the lower degree comes first.
+pub fn simplest_spellings(pitches: [Int], period: Int, pitch: Int) -> List<Spelling> {
+  [small, large] = kinds(steps(pitches, period)) else panic("a mode has two kinds of step")
+  var below = pitch.floor_div(period) * pitches.size
+  while degree_pitch(pitches, period, below + 1) <= pitch { below += 1 }
+
+  var all = List<Spelling>()
+  for (degree, sign) in [(below, 1), (below + 1, -1)] {
+    for count in 0..=2 {
+      reached = degree_pitch(pitches, period, degree) + sign * count * (large - small)
+      all.push(Spelling { degree, sharps: sign * count, offset: pitch - reached })
+    }
+  }
+
+  nearest = all.filter(one => all.all(other => one.offset.abs() <= other.offset.abs()))
+  nearest.filter(one => nearest.all(other => one.sharps.abs() <= other.sharps.abs()))
+}
+
+fn degree_pitch(pitches: [Int], period: Int, degree: Int) -> Int {
+  degree.floor_div(pitches.size) * period + pitches[degree.floor_mod(pitches.size)]
 }

@@ -1,6 +1,6 @@
-// Scales and modes that several tests use.
+// Scales, modes and notes that several tests use.
 
-import scales { Mode, Scale, Stack }
+import scales { Accidental, Mode, Note, Scale, Stack }
 import ./model
 
 // Each period comes as an octave, and as that many of 12 divisions, so that a test notices if one
@@ -37,4 +37,14 @@ pub fn extreme_modes() -> List<Mode> {
     Stack(period, period / 12 * 7 + 999),
   ]
   stacks.flat_map(stack => stack.family(max_size: 7)).flat_map(scale => scale.modes())
+}
+
+// The model's simplest spellings of a pitch, from the lower degree first.
+pub fn simplest_notes(mode: Mode, pitch: Int) -> List<Note> {
+  accidentals: List<Accidental> = [:double_flat, :flat, :natural, :sharp, :double_sharp]
+  (interval, period) = (mode.scale.stack.interval, mode.scale.stack.period)
+  pitches = model.from_root(model.notes(interval, period, mode.scale.size), mode.root(), period)
+  model.simplest_spellings(pitches, period, pitch).map(found => {
+    Note { degree: found.degree, accidental: accidentals[found.sharps + 2], offset: found.offset }
+  })
 }

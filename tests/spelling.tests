@@ -1,5 +1,5 @@
-import scales { Note, OutOfRange, Prefer }
-import ./samples { extreme_modes, major, small_modes }
+import scales { Note, OutOfRange, Prefer, Stack }
+import ./samples { extreme_modes, major, simplest_notes, small_modes }
 
 test "degrees run on through the periods" {
   mode = major(12, 7)
@@ -29,6 +29,35 @@ test "a quarter tone, which no stack of fifths reaches, gets an offset" {
   expect mode.spell(1, each(Prefer.all)) == Note { degree: 0, offset: 1 }
 }
 
+test "where no accidental is exact, the smallest offset still wins" {
+  // C and D are 9 divisions apart, and a sharp is 5.
+  expect List.filled_by(8, i => major(53, 31).spell(i + 1)) == [
+    Note { degree: 0, offset: 1 },
+    Note { degree: 0, offset: 2 },
+    Note { degree: 1, accidental: :flat, offset: -1 },
+    Note { degree: 1, accidental: :flat },
+    Note { degree: 0, accidental: :sharp },
+    Note { degree: 0, accidental: :sharp, offset: 1 },
+    Note { degree: 1, offset: -2 },
+    Note { degree: 1, offset: -1 },
+  ]
+}
+
+// Only wide steps leave room for a choice of offsets, so these have few notes in a long period.
+test "a pitch gets the model's simplest spelling, and `prefer` only settles a tie" {
+  for interval in 1..41 {
+    for scale in Stack(12, interval, period: 41).family(max_size: 7) {
+      for mode in scale.modes() {
+        for pitch in -41..=41 {
+          simplest = simplest_notes(mode, pitch)
+          expect mode.spell(pitch, :sharps) == simplest.first()
+          expect mode.spell(pitch, :flats) == simplest.last()
+        }
+      }
+    }
+  }
+}
+
 test "every pitch of every small mode is spelled from a degree next to it" {
   for mode in small_modes(11) {
     period = mode.scale.stack.period
@@ -36,6 +65,7 @@ test "every pitch of every small mode is spelled from a degree next to it" {
       for prefer in Prefer.all {
         note = mode.spell(pitch, prefer)
         expect mode.pitch(note) == pitch
+        expect simplest_notes(mode, pitch).has(note)
         expect note.is_plain() == mode.pitches().has(pitch.floor_mod(period))
         expect mode.pitch(Note { degree: note.degree - 1 }) < pitch
         expect mode.pitch(Note { degree: note.degree + 1 }) > pitch
