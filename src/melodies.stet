@@ -22,6 +22,17 @@ pub fn Mode.translate(self, melody: [Note], to: Mode, prefer: Prefer = :sharps) 
     every i, note in melody { to.pitch(result[i]) == @pitch(note) }
   }
 
+  // Between modes of one size, no spelling that's as simple is nearer to the note's own degree.
+  claim if succeeds {
+    every i, note in melody {
+      if @scale.size == to.scale.size {
+        is_simplest_near(to, pitch_of(self, note), note.degree, result[i])
+      } else {
+        result[i] == to.spell(@pitch(note), prefer)
+      }
+    }
+  }
+
   // A descendant on the same root needs no accidentals for its ancestor's notes.
   claim if succeeds and is_inside(self, to) {
     every i, note in melody {
@@ -33,6 +44,15 @@ pub fn Mode.translate(self, melody: [Note], to: Mode, prefer: Prefer = :sharps) 
     if is_inside(self, to) and note.is_plain() and @pitch(note) returns pitch {
       has_pitch(to, pitch)
     }
+  }
+
+  prove every note in melody {
+    if @pitch(note) returns pitch
+        and to.spell(pitch, to.side_of(note.degree, pitch)) returns spelled {
+      is_simplest_near(to, pitch, note.degree, spelled)
+    }
+  } by {
+    if @pitch(note) returns pitch { side_is_nearer(to, pitch, note.degree) }
   }
 
   @check_divisions(to)

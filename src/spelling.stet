@@ -52,6 +52,8 @@ pub fn Mode.pitch(self, note: Note) -> Int fails OutOfRange {
 // Spells any pitch from the degree just below or just above it. It takes the smallest offset, and
 // then the fewest sharps or flats.
 pub fn Mode.spell(self, pitch: Int, prefer: Prefer = :sharps) -> Note {
+  claim never panics
+  claim terminates
   claim @pitch(result) == pitch
   claim result.is_plain() == has_pitch(self, pitch)
   claim is_spelling(self, pitch, result)

@@ -107,6 +107,18 @@ pub spec fn is_simpler(note: Note, other: Note) -> Bool {
   }
 }
 
+// Of the simplest spellings of a pitch, the note is the one that's nearest to a degree.
+pub spec fn is_simplest_near(mode: Mode, pitch: Int, degree: Int, note: Note) -> Bool {
+  opaque
+
+  is_spelling(mode, pitch, note) and every other: Note {
+    if is_spelling(mode, pitch, other) and other != note and not is_simpler(note, other) {
+      not is_simpler(other, note)
+        and magnitude(note.degree - degree) < magnitude(other.degree - degree)
+    }
+  }
+}
+
 pub spec fn magnitude(number: Int) -> Int { max(number, -number) }
 
 // The outer mode has the same root, and at least as many notes of the same stack.

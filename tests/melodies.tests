@@ -1,5 +1,5 @@
-import scales { DifferentDivisions, Mode, Note, OutOfRange, Prefer, Stack }
-import ./samples { extreme_modes, major, small_modes }
+import scales { Accidental, DifferentDivisions, Mode, Note, OutOfRange, Prefer, Stack }
+import ./samples { extreme_modes, major, simplest_notes, small_modes }
 
 fn plain(degrees: [Int]) -> List<Note> { degrees.map(degree => Note { degree }) }
 
@@ -26,6 +26,72 @@ test "Lydian has a sharp fourth and Locrian a flat fifth, though they sound the 
   expect modes[0].translate(plain([3]), modes[1], prefer)
     == [Note { degree: 3, accidental: :sharp }]
   expect modes[6].translate(plain([4]), modes[1], prefer) == [Note { degree: 4, accidental: :flat }]
+}
+
+test "a tie goes toward the note's own degree in a different scale of the same size" {
+  // Its pitches are 0, 1, 2, 3, 4, 5 and 6, which fall on or between the major scale's.
+  cluster = Stack(12, 1).scale(7).mode_on(0) else panic("0 is always a note")
+  melody = [Note { degree: 0, offset: 1 }, Note { degree: 1 }, Note { degree: 3 }]
+  expect cluster.translate(melody, major(12, 7), each(Prefer.all)) == [
+    Note { degree: 0, accidental: :sharp },
+    Note { degree: 1, accidental: :flat },
+    Note { degree: 2, accidental: :flat },
+  ]
+}
+
+test "a tie goes to `prefer` on the way to a larger scale or a smaller one" {
+  // Both notes are the pitch between C and D, in either scale.
+  melody = [Note { degree: 0, offset: 1 }, Note { degree: 1, offset: -1 }]
+  (sharp, flat) = (Note { degree: 0, accidental: :sharp }, Note { degree: 1, accidental: :flat })
+  for (from, to) in [(pentatonic(), major(12, 7)), (major(12, 7), pentatonic())] {
+    expect from.translate(melody, to) == [sharp, sharp]
+    expect from.translate(melody, to, :sharps) == [sharp, sharp]
+    expect from.translate(melody, to, :flats) == [flat, flat]
+  }
+}
+
+// The first and last mode of each scale, with periods of less than an octave, one and more.
+fn assorted_modes() -> List<Mode> {
+  stacks = [
+    Stack(24, 14),
+    Stack(24, 10),
+    Stack(24, 7),
+    Stack(24, 5, period: 12),
+    Stack(24, 11, period: 38),
+  ]
+  stacks.flat_map(stack => stack.family(max_size: 10)).flat_map(scale => {
+    modes = scale.modes()
+    [modes[0], modes[scale.size - 1]]
+  })
+}
+
+fn assorted_notes() -> List<Note> {
+  var notes = List<Note>()
+  for degree in -3..=4 {
+    for accidental in Accidental.all { notes.push(Note { degree, accidental }) }
+    notes.push(Note { degree, offset: 1 })
+  }
+
+  notes
+}
+
+test "a melody gets the model's spellings between any two modes, related or not" {
+  (modes, melody) = (assorted_modes(), assorted_notes())
+  for from in modes {
+    for to in modes {
+      (sharps, flats) = (from.translate(melody, to, :sharps), from.translate(melody, to, :flats))
+      for i, note in melody {
+        simplest = simplest_notes(to, from.pitch(note))
+        if from.scale.size == to.scale.size {
+          expect sharps[i] == simplest.min_by(other => (other.degree - note.degree).abs())
+          expect flats[i] == sharps[i]
+        } else {
+          expect sharps[i] == simplest.first()
+          expect flats[i] == simplest.last()
+        }
+      }
+    }
+  }
 }
 
 test "fitting moves a note to the nearest degree, and down on a tie" {
