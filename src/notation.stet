@@ -46,11 +46,14 @@ BadNote is Shown {
 
 // Takes a name for each degree, starting at the root.
 pub fn Notation.new(take mode: Mode, take names: List<Text>) -> Notation fails BadNames {
+  claim succeeds == ((old names).size == (old mode).scale.size and are_good_names(old names))
   claim if succeeds { result.mode == old mode and result.names == old names }
 
   if names.size != mode.scale.size { fail :wrong_count(mode.scale.size) }
   var degrees = Map<Text, Int>()
   for degree, name in names {
+    invariant every known, at in degrees { 0 <= at < degree and names[at] == known }
+
     if name.is_empty() or name.find_in(marks) is not none { fail :unreadable(name) }
     if degrees.put(name, degree) is not none { fail :repeated(name) }
   }
@@ -61,7 +64,24 @@ pub fn Notation.new(take mode: Mode, take names: List<Text>) -> Notation fails B
 // Names the degrees with as many letters as there are notes, and goes on from Z to AA. They start
 // at the root's and wrap round, so a major scale on "C" has its usual names.
 pub fn Notation.lettered(take mode: Mode, root: Str = "A") -> Notation fails BadNames {
+  spec size = (old mode).scale.size
+
+  claim succeeds == any first in 0..size { letters_at(first) == root }
+  claim if succeeds { result.mode == old mode }
+  claim every first in 0..size {
+    if succeeds and letters_at(first) == root {
+      every degree, name in result.names {
+        name
+          == letters_at(if first + degree < size { first + degree } else { first + degree - size })
+      }
+    }
+  }
+
   letters = List.filled_by(mode.scale.size, letter_name)
+  prove every i in 0..size {
+    letters[i] == letters_at(i) and column_number(letters[i]) == i + 1
+  }
+
   at = letters.find_where(letter => letter == root) else fail :no_such_letter(root)
   Notation(mode, letters[at..] + letters[..at])
 }
@@ -126,8 +146,11 @@ fn Accidental.with_sign(sign: Str) -> Accidental? {
 
 // Counts as a spreadsheet's columns do, from A at 0.
 fn letter_name(index: Int) -> Text {
+  claim result == letters_at(index)
+
   var name = "", rest = index
   while rest >= 0 {
+    invariant letters_at(rest) + name == letters_at(index)
     decreases rest + 1
 
     name = "{Char(u8('A' + rest % 26))}{name}"

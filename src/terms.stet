@@ -137,3 +137,30 @@ pub spec fn can_carry(from: Mode, melody: [Note], to: Mode) -> Bool {
 pub spec fn is_as_near(target: Int, chosen: Int, other: Int) -> Bool {
   magnitude(chosen - target) <= magnitude(other - target)
 }
+
+// No two are the same, and none is empty or has a digit or any of # b + -.
+pub spec fn are_good_names(names: [Text]) -> Bool {
+  (every name in names { is_good_name(name) }) and every j in 0..names.size {
+    every i in 0..j { names[i] != names[j] }
+  }
+}
+
+pub spec fn is_good_name(name: [u8]) -> Bool {
+  name.size > 0 and every byte in name { byte is not '#' | 'b' | '+' | '-' | '0'..='9' }
+}
+
+// The letters run from A at 0 to Z at 25, and go on with AA, AB and so on.
+pub spec fn letters_at(index: Int) -> [u8] {
+  decreases index + 1
+  claim every byte in result { 'A' <= byte <= 'Z' }
+  claim if index >= 0 { result.size > 0 and column_number(result) == index + 1 }
+
+  if index < 0 { return [] }
+  letters_at(index / 26 - 1) + [u8('A' + index % 26)]
+}
+
+// Reads letters as a spreadsheet does, where A is column 1.
+pub spec fn column_number(letters: [u8]) -> Int {
+  last = letters.last() else return 0
+  26 * column_number(letters[..letters.size - 1]) + last - 'A' + 1
+}

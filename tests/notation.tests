@@ -1,4 +1,4 @@
-import scales { Notation, Note, Prefer, Stack }
+import scales { Mode, Notation, Note, Prefer, Stack }
 import ./samples { extreme_modes, major, small_modes }
 
 fn c_major() -> Notation { Notation.lettered(major(12, 7), root: "C") }
@@ -28,6 +28,55 @@ test "letters go on past Z" {
     == ["A", "Z", "AA", "AB", "BA", "ZZ", "AAA"]
 }
 
+fn mode_of_size(size: Int) -> Mode { Stack(divisions: 1000, interval: 1).scale(size).modes()[0] }
+
+test "twelve fifths in 19 divisions can be lettered or named" {
+  mode = Stack(divisions: 19, interval: 11).scale(12).modes()[0]
+  expect Notation.lettered(mode, root: "J").names.join("") == "JKLABCDEFGHI"
+
+  names = "do di re ri mi fa fi sol si la li ti".words().map(word => "{word}")
+  notation = Notation(mode, names)
+  expect notation.write(Note { degree: 23, accidental: :sharp }) == "ti#1"
+  expect notation.read("sol-1") == Note { degree: -5 }
+}
+
+test "a mode of any size can be lettered from any of its letters, and from no other" {
+  alphabet = "ABCDEFGHIJKLMNOPQRSTUVWXYZ".char_list().map(letter => "{letter}")
+  all = alphabet + alphabet.flat_map(first => alphabet.map(second => "{first}{second}"))
+  for size in 2..=60 {
+    mode = mode_of_size(size)
+    expect Notation.lettered(mode).names == all[..size]
+    expect Notation(mode, all[size..2 * size]).names == all[size..2 * size]
+    for first in 0..size {
+      expect Notation.lettered(mode, all[first]).names == all[first..size] + all[..first]
+    }
+
+    for root in [all[size], "", "a", "A ", "A#", "AAA"] {
+      expect Notation.lettered(mode, root) fails :no_such_letter(refused) and refused == root
+    }
+  }
+}
+
+test "a name may have any character but a digit and # b + -" {
+  mode = mode_of_size(2)
+  for char in List.filled_by(128, code => Char(u8(code))) + "é♯♭三𝄪".char_list() {
+    for name in ["{char}", "{char}Q", "Q{char}"] {
+      if "#b+-0123456789".contains("{char}") {
+        expect Notation(mode, ["root", name]) fails :unreadable(refused) and refused == name
+      } else {
+        notation = Notation(mode, ["root", name])
+        expect notation.write(Note { degree: 3, accidental: :flat }) == "{name}b1"
+        expect notation.read("{name}b1") == Note { degree: 3, accidental: :flat }
+      }
+    }
+  }
+}
+
+test "names may differ only in case, or begin with one another" {
+  notation = Notation(mode_of_size(4), ["s", "S", "so", "sol"])
+  expect ["s0", "S0", "so0", "sol0"].map(text => notation.read(text).degree) == [0, 1, 2, 3]
+}
+
 test "a caller can name the degrees" {
   notation = Notation(major(12, 7), ["do", "ré", "mi", "fa", "sol", "la", "si"])
   expect notation.write(notation.mode.spell(1, :flats)) == "réb0"
@@ -39,7 +88,10 @@ test "names that wouldn't read back are refused" {
   name: Text = each("", "F#", "Bb", "x1", "a-", "+")
   expect Notation(mode, ["C", name]) fails :unreadable(refused) and refused == name
   expect Notation(mode, ["C", "C"]) fails :repeated("C")
+  expect Notation(mode_of_size(4), ["C", "D", "E", "C"]) fails :repeated("C")
   expect Notation(mode, ["C"]) fails :wrong_count(2)
+  expect Notation(mode, ["C", "D", "E"]) fails :wrong_count(2)
+  expect Notation(mode, []) fails :wrong_count(2)
   expect Notation.lettered(mode, root: "C") fails :no_such_letter("C")
 }
 
