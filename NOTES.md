@@ -21,5 +21,6 @@
 - Between modes of one size, `translate` settles that last tie toward the note's own degree, and ignores `prefer`.
 - `nearest` and `fit` go down on a tie.
 - A period's number changes at the mode's root, and pitch 0 is the root in period 0. Text without that number is refused.
+- `read` accepts extra zeros, as in `C04+0`, but no spaces around a note, and `write` adds neither.
 - Letters start at A unless a root is given, and go on from Z to AA. Case matters.
 - A caller's names have to differ, and can't be empty or have a digit or any of `# b + -`, since they wouldn't read back.

@@ -32,6 +32,26 @@ spec fn is_written(notation: Notation, note: Note, text: [u8]) -> Bool {
       + offset_text(note.offset)
 }
 
+// The text is the note's name, sign, period and any offset, though a number may have extra zeros.
+spec fn names_note(notation: Notation, text: [u8], note: Note) -> Bool {
+  start = name_text(notation, note) + note.accidental.sign
+  start.is_prefix_of(text) and any period_end in start.size..=text.size {
+    parsed_int(text[start.size..period_end]) == note.degree.floor_div(notation.names.size)
+      and if period_end == text.size {
+        note.offset == 0
+      } else {
+        text[period_end] is '+' | '-' and parsed_int(text[period_end..]) == note.offset
+      }
+  }
+}
+
+proof fn degree_divides(size: Int, periods: Int, within: Int) {
+  require 0 <= within < size
+
+  spec degree = periods * size + within
+  claim degree.floor_div(size) == periods and degree.floor_mod(size) == within
+}
+
 // Each of the reader's searches stops at the end of a part, and each part gives its value.
 spec fn has_parts(notation: Notation, note: Note, text: [u8]) -> Bool {
   name_end = name_text(notation, note).size

@@ -17,6 +17,7 @@ pub type Notation {
   degrees: Map<Text, Int>,
 } where names.size == mode.scale.size
   claim every degree, name in @names { is_name(name) and @degrees.get(name) == degree }
+  claim every name, degree in @degrees { 0 <= degree < @names.size and @names[degree] == name }
 
 pub type BadNames = wrong_count(Int) | unreadable(Text) | repeated(Text) | no_such_letter(Text)
 
@@ -107,6 +108,9 @@ pub fn Notation.read(self, text: Str) -> Note fails BadNote {
     if is_written(self, note, text) { succeeds and result == note }
   }
 
+  // No other text is taken for a note that it doesn't name.
+  claim if succeeds { names_note(self, text, result) }
+
   prove every note: Note {
     if is_written(self, note, text) { has_parts(self, note, text) }
   } by {
@@ -123,6 +127,7 @@ pub fn Notation.read(self, text: Str) -> Note fails BadNote {
   period = text[signs_end..period_end].to_int() else fail :bad_period
   degree = Int.of(i128(period) * @names.size + within) else fail :bad_period
 
+  proof degree_divides(@names.size, period, within)
   if period_end == text.size { return Note { degree, accidental } }
   offset = text[period_end..].to_int() else fail :bad_offset
   Note { degree, accidental, offset }
@@ -134,6 +139,13 @@ pub proof fn notes_read_back(notation: Notation, note: Note, pitch: Int, prefer:
 
   claim notation.read(notation.write(note)) == note
   claim mode.pitch(notation.read(notation.write(mode.spell(pitch, prefer)))) == pitch
+}
+
+// The claims on reading and writing take the signs from their table, so this says what they are.
+pub proof fn signs_are_the_usual_ones(accidental: Accidental) {
+  spec sharps = sharps_in(accidental)
+
+  claim accidental.sign == repeated_byte(if sharps > 0 { '#' } else { 'b' }, magnitude(sharps))
 }
 
 fn Accidental.with_sign(sign: Str) -> Accidental? {

@@ -1,4 +1,4 @@
-import scales { Mode, Notation, Note, Prefer, Stack }
+import scales { Accidental, Mode, Notation, Note, Prefer, Stack }
 import ./samples { extreme_modes, major, small_modes }
 
 fn c_major() -> Notation { Notation.lettered(major(12, 7), root: "C") }
@@ -8,6 +8,15 @@ test "a major scale on C has the usual names" {
   names = List.filled_by(13, i => notation.write(notation.mode.spell(48 + i)))
   expect names.join(" ") == "C4 C#4 D4 D#4 E4 F4 F#4 G4 G#4 A4 A#4 B4 C5"
   expect notation.write(notation.mode.spell(-2, :flats)) == "Bb-1"
+}
+
+test "each accidental has its usual sign" {
+  notation = Notation.lettered(major(31, 18), root: "C")
+  texts: List<Text> = ["Dbb4", "Db4", "D4", "D#4", "D##4"]
+  notes = Accidental.all.map(accidental => Note { degree: 29, accidental })
+  expect notes.map(note => notation.write(note)) == texts
+  expect texts.map(text => notation.read(text)) == notes
+  expect notes.map(note => notation.mode.pitch(note)) == [125, 127, 129, 131, 133]
 }
 
 test "an offset follows the period" {
@@ -106,6 +115,57 @@ test "text that isn't a note is refused" {
   for text in ["C4x", "C4#", "C4é", "C4+", "C4+-1", "C4+1+1", "C4+9223372036854775808"] {
     expect notation.read(text) fails :bad_offset
   }
+}
+
+// Returns every text of up to that many characters, including the empty one.
+fn all_texts(alphabet: Str, max_size: Int) -> List<Text> {
+  var texts: List<Text> = [""]
+  for _ in 0..max_size {
+    texts = [""] + alphabet.char_list().flat_map(first => texts.map(rest => "{first}{rest}"))
+  }
+
+  texts
+}
+
+// Puts every short note on C together from its parts.
+fn short_notes(max_size: Int) -> Map<Text, Note> {
+  signs: List<(Str, Accidental)> = [
+    ("bb", :double_flat),
+    ("b", :flat),
+    ("", :natural),
+    ("#", :sharp),
+    ("##", :double_sharp),
+  ]
+  var periods = List<(Text, Int)>(), offsets: List<(Text, Int)> = [("", 0)]
+  for digits in all_texts("01", max_size - 1) {
+    number = digits.to_int() else continue
+    periods.append([(digits, number), ("-{digits}", -number)])
+    offsets.append([("+{digits}", number), ("-{digits}", -number)])
+  }
+
+  var notes = Map<Text, Note>()
+  for (sign, accidental) in signs {
+    for (period_text, period) in periods {
+      for (offset_text, offset) in offsets {
+        notes["C{sign}{period_text}{offset_text}"] = Note { degree: 7 * period, accidental, offset }
+      }
+    }
+  }
+
+  notes
+}
+
+test "a short text is read if it has the parts of a note, and otherwise refused" {
+  (notation, notes) = (c_major(), short_notes(5))
+  for text in all_texts("C#b+-01 ", 5) {
+    expect (some(notation.read(text)) catch _ { none }) == notes.get(text)
+  }
+}
+
+test "the highest and lowest degrees and offsets read back" {
+  (notation, ends) = (c_major(), [Int.min_value(), Int.max_value()])
+  note = Note { degree: each(ends), accidental: each(Accidental.all), offset: each(ends) }
+  expect notation.read(notation.write(note)) == note
 }
 
 test "any note reads back as it was written" (note: Note) {
