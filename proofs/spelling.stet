@@ -82,7 +82,7 @@ proof fn remainder_is_unique(pitch: Int, period: Int, periods: Int, height: Int)
 
 proof fn degrees_rise(mode: Mode, low: Int, high: Int) {
   require low <= high
-  claim pitch_of_degree(mode, low) <= pitch_of_degree(mode, high)
+  claim pitch_of_degree(mode, low) + Int(low < high) <= pitch_of_degree(mode, high)
 
   size = mode.scale.size
   if low.floor_div(size) == high.floor_div(size) {

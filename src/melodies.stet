@@ -86,9 +86,16 @@ pub fn Mode.nearest(self, pitch: Int) -> Note {
     is_as_near(pitch, pitch_of(self, result), pitch_of_degree(self, other))
   }
 
+  // Every lower degree is further away, so a tie goes down.
+  claim every other in Int.min_value()..result.degree {
+    not is_as_near(pitch, pitch_of_degree(self, other), pitch_of(self, result))
+  }
+
   below = @degree_at_or_below(pitch)
   prove every other: Int {
-    @degree_pitch(other) <= @degree_pitch(below) or @degree_pitch(other) >= @degree_pitch(below + 1)
+    other == below
+      or pitch_of_degree(self, other) < pitch_of_degree(self, below)
+      or (other > below and pitch_of_degree(self, other) >= pitch_of_degree(self, below + 1))
   } by {
     if other <= below {
       degrees_rise(self, other, below)

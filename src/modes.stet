@@ -43,6 +43,11 @@ pub fn Scale.modes(self) -> List<Mode> {
   }
 
   claim every i in 1..result.size { result[i - 1].pitches().sum() >= result[i].pitches().sum() }
+  claim every i in 1..result.size {
+    if result[i - 1].pitches().sum() == result[i].pitches().sum() {
+      result[i - 1].root() < result[i].root()
+    }
+  }
 
   notes = Frozen.of(@notes())
   var modes = List.filled_by(@size, start => Mode { scale: self, notes, start })
@@ -120,6 +125,11 @@ pub fn Mode.steps(self) -> List<Int> {
 
 // Returns the steps as letters, such as "LLsLLLs".
 pub fn Mode.pattern(self) -> Text {
+  claim result.size == @scale.size
+  claim every i, step in @steps() {
+    result[i] == if step == @scale.small_step { 's' } else { 'L' }
+  }
+
   @steps().map(step => if step == @scale.large_step { "L" } else { "s" }).join("")
 }
 

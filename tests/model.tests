@@ -35,6 +35,10 @@ pub fn from_root(pitches: [Int], root: Int, period: Int) -> List<Int> {
   pitches.map(pitch => (pitch - root).floor_mod(period)).sorted()
 }
 
+pub fn brightness(pitches: [Int], root: Int, period: Int) -> i128 {
+  from_root(pitches, root, period).sum(pitch => i128(pitch))
+}
+
 // Whether the intervals that span each number of steps come in at most two sizes.
 pub fn is_even(pitches: [Int], period: Int) -> Bool {
   size = pitches.size

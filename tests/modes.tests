@@ -1,4 +1,4 @@
-import scales { Stack }
+import scales { Scale, Stack }
 import ./samples { small_scales }
 import ./model
 
@@ -22,23 +22,34 @@ test "a mode is found by its root, in any period" {
   expect diatonic.mode_on(5) is none
 }
 
-test "every mode of every small scale is the stack heard from one of its notes" {
-  for scale in small_scales(20) {
-    period = scale.stack.period
-    notes = model.notes(scale.stack.interval, period, scale.size)
-    expect scale.notes() == notes
+fn expect_modes_as_modeled(scale: Scale) {
+  period = scale.stack.period
+  notes = model.notes(scale.stack.interval, period, scale.size)
+  expect scale.notes() == notes
 
-    roots = notes.sorted_by(root => (-model.from_root(notes, root, period).sum(), root))
-    expect scale.modes().map(mode => mode.root()) == roots
-    for mode in scale.modes() {
-      pitches = model.from_root(notes, mode.root(), period)
-      steps = model.steps(pitches, period)
-      expect mode.pitches() == pitches
-      expect mode.steps() == steps
-      expect mode.pattern()
-        == steps.map(step => if step == steps.max() { "L" } else { "s" }).join("")
-    }
+  roots = notes.sorted_by(root => (-model.brightness(notes, root, period), root))
+  expect scale.modes().map(mode => mode.root()) == roots
+  for mode in scale.modes() {
+    pitches = model.from_root(notes, mode.root(), period)
+    steps = model.steps(pitches, period)
+    expect mode.pitches() == pitches
+    expect mode.steps() == steps
+    expect mode.pattern() == steps.map(step => if step == steps.max() { "L" } else { "s" }).join("")
   }
+}
+
+test "every mode of every small scale is the stack heard from one of its notes" {
+  for scale in small_scales(20) { expect_modes_as_modeled(scale) }
+}
+
+test "so are the modes of larger scales, even or not" {
+  stack = each(Stack(53, 31), Stack(1200, 702), Stack(12, 7, period: 60))
+  for scale in stack.family(max_size: 60) { expect_modes_as_modeled(scale) }
+}
+
+test "so are the first modes of any stack" (interval: Int, period: Int) {
+  stack = Stack(12, interval, period) catch _ { return }
+  for scale in stack.family(max_size: 12) { expect_modes_as_modeled(scale) }
 }
 
 test "in an even scale, each mode is the one before it with one note lowered" {
