@@ -216,6 +216,41 @@ proof fn two_steps_exactly_when(stack: Stack, size: Int, near: Neighbors) {
   }
 }
 
+proof fn why_not_two_steps(stack: Stack, size: Int, near: Neighbors) {
+  require are_neighbors_at(stack, size, near)
+
+  spec full = near.above + near.below
+  claim if near.rise != near.fall and size < full {
+    has_three_steps(
+      stack,
+      size,
+      near.rise + near.fall,
+      max(near.rise, near.fall),
+      min(near.rise, near.fall),
+    )
+  }
+
+  claim if near.rise == near.fall and size == full {
+    size * near.rise == stack.period and every k in 0..size { step_at(stack, size, k) == near.rise }
+  }
+
+  claim if near.rise == near.fall {
+    stacked(stack, full) == 0 and every k in 1..full { stacked(stack, k) != 0 }
+  }
+
+  three_gaps(stack, size, near)
+  prove step_at(stack, size, 0) == near.rise
+  prove step_at(stack, size, size - 1) == near.fall
+  prove if size < full {
+    step_at(stack, size, size - near.above) == near.rise + near.fall
+  }
+
+  notes_add(stack, near.above, near.below)
+  prove every k in 1..full { stacked(stack, k) != 0 } by {
+    notes_are_apart(stack, full, near, 0, k)
+  }
+}
+
 proof fn period_is_tiled(stack: Stack, near: Neighbors) {
   require are_neighbors(stack, near)
   claim near.above + near.below + near.rise + near.fall - 2 <= stack.period

@@ -50,10 +50,12 @@ NotTwoSteps is Shown {
 pub fn Stack.scale(self, size: Int) -> Scale fails NotTwoSteps {
   claim succeeds == has_two_steps(self, size)
   claim if succeeds { result.stack == self and result.size == size }
+  claim if fails NotTwoSteps(reason) { is_true_reason(self, size, reason) }
 
   if size < 2 { fail :too_few_notes }
   neighbors = Neighbors.at_size(self, size)
   proof two_steps_exactly_when(self, size, neighbors)
+  proof why_not_two_steps(self, size, neighbors)
   Neighbors { rise, fall, .. } = neighbors
   if rise == fall {
     if size == neighbors.full_size() { fail :equal_steps(rise) }

@@ -41,6 +41,28 @@ pub spec fn has_two_steps(stack: Stack, size: Int) -> Bool {
   }
 }
 
+// Whether what a refusal says about the first `size` notes is true.
+pub spec fn is_true_reason(stack: Stack, size: Int, reason: NotTwoSteps) -> Bool {
+  match reason {
+    :too_few_notes => size < 2
+    :equal_steps(step) => size * step == stack.period
+      and every k in 0..size { step_at(stack, size, k) == step }
+    :three_steps(large, medium, small) => has_three_steps(stack, size, large, medium, small)
+    :notes_repeat(count) => 0 < count < size
+      and stacked(stack, count) == 0
+      and every k in 1..count { stacked(stack, k) != 0 }
+  }
+}
+
+// The first `size` notes have all three of these steps, and no other.
+pub spec fn has_three_steps(stack: Stack, size: Int, large: Int, medium: Int, small: Int) -> Bool {
+  large > medium > small
+    and (any k in 0..size { step_at(stack, size, k) == large })
+    and (any k in 0..size { step_at(stack, size, k) == medium })
+    and (any k in 0..size { step_at(stack, size, k) == small })
+    and every k in 0..size { [large, medium, small].has(step_at(stack, size, k)) }
+}
+
 // Whether a pitch in the first period is one of the scale's notes.
 pub spec fn is_note(scale: Scale, pitch: Int) -> Bool {
   any k in 0..scale.size { stacked(scale.stack, k) == pitch }
