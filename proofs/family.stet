@@ -42,3 +42,14 @@ proof fn parent_is_merge(child: Scale, parent: Scale) {
     scales_are_equal(found, parent)
   }
 }
+
+// The gaps on either side of note 0 are the steps of the first note and the last.
+proof fn gaps_are_unique(stack: Stack, size: Int, one: Neighbors, other: Neighbors) {
+  require are_neighbors_at(stack, size, one), are_neighbors_at(stack, size, other)
+  claim one.rise == other.rise and one.fall == other.fall
+
+  three_gaps(stack, size, one)
+  three_gaps(stack, size, other)
+  prove step_at(stack, size, 0) == one.rise
+  prove step_at(stack, size, size - 1) == one.fall
+}

@@ -57,6 +57,22 @@ pub fn Scale.parent(self) -> Scale? {
   Scale.of(@stack, @neighbors.parent_size(), @neighbors.merge())
 }
 
+// A parent is the largest even scale that's smaller than its child.
+pub proof fn parent_is_the_largest_even_scale(child: Scale, other: Scale) {
+  claim if child.parent() is some(parent) { parent.is_even() }
+  claim if child.parent() is some(parent) and other.stack == child.stack {
+    not (other.is_even() and parent.size < other.size < child.size)
+  }
+
+  if other.stack == child.stack and child.neighbors.parent_size() < other.size < child.size {
+    two_steps_exactly_when(child.stack, other.size, child.neighbors)
+    gaps_are_unique(child.stack, other.size, child.neighbors, other.neighbors)
+    two_steps_exactly_when(child.stack, other.size, other.neighbors)
+    prove other.small_step == child.neighbors.rise and other.large_step == 2 * other.small_step
+    prove other.large_count == child.neighbors.full_size() - other.size
+  }
+}
+
 // Returns the scales whose parent this is, smallest first.
 pub fn Scale.children(self) -> List<Scale> {
   claim every child: Scale { result.has(child) == (child.parent() == self) }
