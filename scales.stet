@@ -4,8 +4,9 @@
 
 pub module
 
-// Any Int may be a period or a pitch, so every sum and index has to be proved to fit.
-must only panic explicitly
+// Any Int may be a period or a pitch, so every sum and index has to be proved to fit. Bad input is
+// refused with a failure, so no call has a reason to panic.
+must not panic
 
 part src/stack
 part src/scale
