@@ -1,0 +1,30 @@
+// Work or memory that grew with the square of a scale's size would stop these from finishing.
+
+import scales { Notation, Note, Scale, Stack }
+
+// A golden interval, whose sizes are the Fibonacci numbers.
+fn large_scale() -> Scale {
+  Stack(divisions: 1_346_269, interval: 832_040).scale(196_418)
+}
+
+test "a large scale has all of its modes" {
+  scale = large_scale()
+  modes = scale.modes()
+  expect modes.map(mode => mode.root()).sorted() == scale.notes()
+
+  (brightest, darkest) = (modes[0].steps(), modes[scale.size - 1].steps())
+  expect brightest.sum() == 1_346_269
+  expect brightest[0] == scale.large_step
+  expect darkest == brightest.reversed()
+}
+
+test "a long melody in a large scale goes to its child, and is written and read back" {
+  scale = large_scale()
+  from = scale.mode_on(0) else panic("0 is always a note")
+  to = scale.children()[0].mode_on(0) else panic("0 is always a note")
+  melody = List.filled_by(50_000, i => Note { degree: 11 * i - scale.size })
+
+  notation = Notation.lettered(to)
+  texts = from.translate(melody, to).map(note => notation.write(note))
+  expect to.fit(texts.map(text => notation.read(text)), from) == melody
+}
