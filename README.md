@@ -53,14 +53,27 @@ A Note has a pitch in any mode. So to turn a major tune minor, or to hear it in 
 A period or a pitch may be any size that an Int holds. Finding a scale doesn't list its notes, so it's quick at any size. Its notes, modes and names take memory for each note.
 
 ## What's proved
-- The steps of every mode add up exactly to the period, and each is the scale's large or small step.
-- A size is offered exactly when its stacked notes have two kinds of step, both by `scale` and, up to the size asked for, by `family`. One with three never is.
-- `notes` lists just the stacked notes, and a child has every note of its parent. Every scale of more than two notes has a parent, and a scale's children are just those whose parent it is.
-- A scale has one mode on each note, and no mode's pitches add up to more than those of the one before it.
+- The steps of every mode add up exactly to the period, each is the scale's large or small step, and `pattern` gives each its letter.
+- A size is offered exactly when its stacked notes have two kinds of step, both by `scale` and, up to the size asked for, by `family`. One with three never is, and the reason given for refusing a size is true.
+- `notes` lists just the stacked notes, and a mode's `pitches` are those notes as heard from its root. A child has every note of its parent.
+- Every scale of more than two notes has a parent, which is the largest smaller scale that `is_even` accepts. A scale's children are just those whose parent it is.
+- A scale has one mode on each note, and no mode's pitches add up to more than those of the one before it. Of two that tie, the lower root comes first.
 - Any pitch that's spelled, written and read back is the same pitch. It has no accidental or offset exactly when it's one of the mode's notes.
-- A translated melody has the same pitches. It's refused only if the divisions differ or a pitch doesn't fit in an Int. A note with no accidental or offset still has none in a larger scale of the same stack on the same root.
-- No degree is nearer to a pitch than the one that `nearest` or `fit` chooses.
-- No sum overflows, and no index is out of range.
+- A pitch is spelled with sharps from the degree at or below it, or with flats from the next. No such spelling has a smaller offset, or as small a one and fewer accidentals, and `prefer` only settles a tie.
+- A note is written as its name, one of `bb b # ##` or no sign, its period and any offset. Text that's read always has the name, sign and numbers of the note that it gives.
+- A caller's names are accepted exactly when there's one for each degree, they all differ, and none is empty or has a digit or any of `# b + -`. A mode of any size can be lettered from just its own letters, which run on from the root's and wrap round.
+- A translated melody has the same pitches. It's refused exactly when the divisions differ or a pitch doesn't fit in an Int, and so is a fitted one. A note with no accidental or offset still has none in a larger scale of the same stack on the same root.
+- A translated note has a simplest spelling. A tie goes toward its own degree between modes of one size, and otherwise to `prefer`.
+- No degree is nearer to a pitch than the one that `nearest` or `fit` chooses, and a tie goes down.
+- No call panics, so no sum overflows and no index is out of range.
+
+The proofs stop at memory and time. Listing the notes, modes or names of a scale that's too large for memory stops the program, and so can asking for a family or children with that many members. src/terms.stet says what the claims mean by a note, a step and a spelling. No rule is left to a check at run time.
 
 ## What's only tested
-The tests compare every size of every small stack with a plain model, and try the ends of Int's range. They alone cover `is_even`, which smaller scale is the parent, the letters of a pattern, the reasons given for a refusal, which of several spellings is chosen, how ties are broken, which names are accepted, and cents and frequencies.
+The tests compare every size of every small stack with a plain model, and try generated stacks, the ends of Int's range and a scale of 196,418 notes. They alone cover:
+- That `is_even` is true just when no interval comes in three sizes.
+- Cents and frequencies.
+- The order of `children`.
+- Which failure is given for a refused stack, name, text or melody, and the words of every message.
+- Which text `read` accepts beyond what `write` gives, such as `C04+0`.
+- That `prefer` is sharps, and the root's letter is A, unless they're given.
