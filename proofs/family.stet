@@ -43,13 +43,16 @@ proof fn parent_is_merge(child: Scale, parent: Scale) {
   }
 }
 
-// The gaps on either side of note 0 are the steps of the first note and the last.
 proof fn gaps_are_unique(stack: Stack, size: Int, one: Neighbors, other: Neighbors) {
   require are_neighbors_at(stack, size, one), are_neighbors_at(stack, size, other)
   claim one.rise == other.rise and one.fall == other.fall
 
   three_gaps(stack, size, one)
   three_gaps(stack, size, other)
+
+  // The gap above note 0 is its own step.
   prove step_at(stack, size, 0) == one.rise
+
+  // The gap below it is the same as the last note's step.
   prove step_at(stack, size, size - 1) == one.fall
 }

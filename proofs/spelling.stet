@@ -29,10 +29,6 @@ proof fn listed_exactly_when_a_note(mode: Mode, pitch: Int) {
   period = mode.scale.stack.period
   notes_fill_a_period(mode.scale, mode.notes)
   prove (pitch % period + period) % period == pitch
-  if mode.pitches().find(pitch) is some(degree) {
-    heights_rise(mode, degree, degree + 1)
-    no_note_inside_a_step(mode, degree, pitch)
-  }
 
   sum = mode.root() + pitch
   prove sum % period == if sum < period { sum } else { sum - period }
@@ -117,11 +113,5 @@ proof fn side_is_nearer(mode: Mode, pitch: Int, degree: Int) {
     degrees_rise(mode, degree, below)
   } else {
     degrees_rise(mode, below + 1, degree)
-  }
-
-  prove every other: Note {
-    if is_spelling(mode, pitch, other) { other.degree == below or other.degree == below + 1 }
-  } by {
-    spelling_is_from_a_neighbor(mode, pitch, below, other)
   }
 }

@@ -117,6 +117,7 @@ proof fn any_move(stack: Stack, near: Neighbors, notes: Int, periods: Int) {
     notes * up - periods * near.above,
   )
 
+  // Scaling the fall by `above` lets the interval cancel out of the tiling.
   fall = down * stack.period - near.below * stack.interval
   multiply_both_sides(near.fall, fall, near.above)
 

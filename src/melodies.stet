@@ -41,12 +41,6 @@ pub fn Mode.translate(self, melody: [Note], to: Mode, prefer: Prefer = :sharps) 
   }
 
   prove every note in melody {
-    if is_inside(self, to) and note.is_plain() and @pitch(note) returns pitch {
-      has_pitch(to, pitch)
-    }
-  }
-
-  prove every note in melody {
     if @pitch(note) returns pitch
         and to.spell(pitch, to.side_of(note.degree, pitch)) returns spelled {
       is_simplest_near(to, pitch, note.degree, spelled)

@@ -79,6 +79,8 @@ pub fn Notation.lettered(take mode: Mode, root: Str = "A") -> Notation fails Bad
   }
 
   letters = List.filled_by(mode.scale.size, letter_name)
+
+  // Each letter has its own column number, so no two are the same.
   prove every i in 0..size {
     letters[i] == letters_at(i) and column_number(letters[i]) == i + 1
   }
