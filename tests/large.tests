@@ -28,3 +28,10 @@ test "a long melody in a large scale goes to its child, and is written and read 
   texts = from.translate(melody, to).map(note => notation.write(note))
   expect to.fit(texts.map(text => notation.read(text)), from) == melody
 }
+
+test "a mode is found among half a million, which gives its place by brightness" {
+  scale = large_scale().stack.scale(514_229)
+  modes = scale.modes()
+  darkest = scale.mode_on(modes[scale.size - 1].root()) else panic("a root is a note")
+  expect modes.find(darkest) == scale.size - 1
+}
