@@ -35,3 +35,17 @@ test "a mode is found among half a million, which gives its place by brightness"
   darkest = scale.mode_on(modes[scale.size - 1].root()) else panic("a root is a note")
   expect modes.find(darkest) == scale.size - 1
 }
+
+// Each call is made once for every mode, so none of them has time to go through the notes.
+test "a call that lists no notes is quick for every mode of a large scale" {
+  scale = large_scale()
+  others = scale.notes()[..4].map(root => scale.mode_on(root) else panic("it's a note"))
+  for mode in scale.modes() {
+    for other in others { expect (mode == other) == (mode.root() == other.root()) }
+
+    note = mode.spell(100)
+    expect mode.pitch(note) == 100
+    expect others[0].pitch(mode.translate([note], others[0])[0]) == 100
+    expect mode.fit([note], others[0]) == [others[0].nearest(100)]
+  }
+}
