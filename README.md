@@ -50,7 +50,7 @@ A Note is a degree, an accidental and an offset. Degree 0 is the root, and degre
 
 A Note has a pitch in any mode. So to turn a major tune minor, or to hear it in 19 divisions, give the same Notes to that mode's `pitch`. `translate` and `fit` put the two roots at the same pitch, and need modes that divide the octave alike.
 
-A period or a pitch may be any size that an Int holds. Finding a scale doesn't list its notes, so it's quick at any size. Its notes, modes and names take memory for each note.
+A period or a pitch may be any size that an Int holds. Finding a scale doesn't list its notes, so it's quick at any size. Its notes, modes and names take memory for each note. Using a mode as a key, or comparing it with an equal one, takes time for each note too, so in a very large scale, use its `root()` instead.
 
 ## What's proved
 - The steps of every mode add up exactly to the period, each is the scale's large or small step, and `pattern` gives each its letter.

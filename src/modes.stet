@@ -23,8 +23,12 @@ pub proof fn child_keeps_parents_notes(child: Scale) {
 
 // A scale as it's heard from one of its notes, the root. A mode's pitches are measured from its
 // root.
-pub type Mode { pub readonly scale: Scale, notes: Frozen<List<Int>>, start: Size }
-  where start < notes.size, notes.size == scale.size
+pub type Mode {
+  pub readonly scale: Scale,
+  start: Size,
+  // This comes last, so that `==` tells two modes apart without going through their notes.
+  notes: Frozen<List<Int>>,
+} where start < notes.size, notes.size == scale.size
   claim are_notes_of(@scale, @notes)
 
 Mode is Equal
@@ -50,7 +54,7 @@ pub fn Scale.modes(self) -> List<Mode> {
   }
 
   notes = Frozen.of(@notes())
-  var modes = List.filled_by(@size, start => Mode { scale: self, notes, start })
+  var modes = List.filled_by(@size, start => Mode { scale: self, start, notes })
   spec unsorted = modes
   modes.sort_by(mode => mode.darkness())
 
@@ -81,7 +85,7 @@ pub fn Scale.mode_on(self, root: Int) -> Mode? {
 
   notes = @notes()
   start = try notes.find(root.floor_mod(@stack.period))
-  Mode { scale: self, notes: Frozen.of(notes), start }
+  Mode { scale: self, start, notes: Frozen.of(notes) }
 }
 
 // Which of the scale's notes this mode starts on.
