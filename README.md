@@ -56,7 +56,7 @@ A period or a pitch may be any size that an Int holds. Finding a scale doesn't l
 - The steps of every mode add up exactly to the period, each is the scale's large or small step, and `pattern` gives each its letter.
 - A size is offered exactly when its stacked notes have two kinds of step, both by `scale` and, up to the size asked for, by `family`. One with three never is, and the reason given for refusing a size is true.
 - `notes` lists just the stacked notes, and a mode's `pitches` are those notes as heard from its root. A child has every note of its parent.
-- Every scale of more than two notes has a parent, which is the largest smaller scale that `is_even` accepts. A scale's children are just those whose parent it is.
+- Every scale of more than two notes has a parent, which is the largest smaller scale that `is_even` accepts. A scale's children are just those whose parent it is, each once and smallest first.
 - A scale has one mode on each note, and no mode's pitches add up to more than those of the one before it. Of two that tie, the lower root comes first.
 - Any pitch that's spelled, written and read back is the same pitch. It has no accidental or offset exactly when it's one of the mode's notes.
 - A pitch is spelled with sharps from the degree at or below it, or with flats from the next. No such spelling has a smaller offset, or as small a one and fewer accidentals, and `prefer` only settles a tie.
@@ -73,7 +73,6 @@ The proofs stop at memory and time. Listing the notes, modes or names of a scale
 The tests compare every size of every small stack with a plain model, and try generated stacks, the ends of Int's range and a scale of 196,418 notes. They alone cover:
 - That `is_even` is true just when no interval comes in three sizes.
 - Cents and frequencies.
-- The order of `children`.
 - Which failure is given for a refused stack, name, text or melody, and the words of every message.
 - Which text `read` accepts beyond what `write` gives, such as `C04+0`.
 - That `prefer` is sharps, and the root's letter is A, unless they're given.

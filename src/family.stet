@@ -76,6 +76,7 @@ pub proof fn parent_is_the_largest_even_scale(child: Scale, other: Scale) {
 // Returns the scales whose parent this is, smallest first.
 pub fn Scale.children(self) -> List<Scale> {
   claim every child: Scale { result.has(child) == (child.parent() == self) }
+  claim every i in 1..result.size { result[i - 1].size < result[i].size }
 
   prove every child: Scale { (child.parent() == self) == is_split_of(child, self) } by {
     parent_is_merge(child, self)
