@@ -3,6 +3,7 @@
 ## Open questions
 - **Does a size count if it has two kinds of step but isn't evenly structured?** SPEC.md speaks of both, and they differ just before a stack runs out of new notes. Fifths in 12 divisions give even scales of 2, 3, 5, 7 and 11 notes, but 8, 9 and 10 notes have just two kinds of step too. The package offers them all, and `Scale.is_even` tells them apart.
 - **What does a translated melody keep?** SPEC.md doesn't say. `translate` keeps its pitches, and `fit` moves each to the nearest note of the other scale.
+- **May a pitch be spelled from a degree that isn't next to it?** SPEC.md doesn't say. Only the two neighbors are used, so in 22 divisions `E#4` comes out of `translate` as `F#4-1`, even into its own mode, and Lydian's fourth gets an offset in Locrian. The pitch is right, but the offset misleads if the Note is then played in another tuning. The alternative is to take any exact accidental first, which in 53 divisions would turn `C4+1` into `B#3`.
 
 ## Rules that must always hold
 1. A scale's steps add up exactly to the period.

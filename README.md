@@ -46,7 +46,9 @@ demo/main.stet is a longer program to start from.
 | `mode.translate(melody, to, prefer)` | The same pitches, spelled in another mode. |
 | `mode.fit(melody, to)` | Each note moved to the nearest that the other mode has. |
 
-A Note is a degree, an accidental and an offset. Degree 0 is the root, and degrees run on through the periods as a keyboard's keys do. A sharp adds the large step less the small one. An offset counts single divisions, for pitches that no accidental reaches. In text, the period's number comes before the offset, as in `C4`, `Bb-1` and `F#3+2`.
+A Note is a degree, an accidental and an offset. Degree 0 is the root, and degrees run on through the periods as a keyboard's keys do. A sharp adds the large step less the small one. An offset counts single divisions. In text, the period's number comes before the offset, as in `C4`, `Bb-1` and `F#3+2`.
+
+`spell` and `translate` only use the two degrees on either side of a pitch, and add an offset if no accidental on those reaches it. So in 22 divisions, where E# lies between F and G, `E#4` is respelled as `F#4-1`.
 
 A Note has a pitch in any mode. So to turn a major tune minor, or to hear it in 19 divisions, give the same Notes to that mode's `pitch`. `translate` and `fit` put the two roots at the same pitch, and need modes that divide the octave alike.
 

@@ -13,7 +13,7 @@ pub table Accidental | chromas: Int | sign: Str {
 
 // A note as it's written, which has a pitch in any mode. Degree 0 is the root, and the degrees run
 // on through the periods above and below it, as the keys of a keyboard do. The offset is a number
-// of divisions, for the pitches that no accidental reaches.
+// of divisions, for the pitches that no accidental on a neighboring degree reaches.
 pub data Note { degree: Int, accidental: Accidental = :natural, offset: Int = 0 }
 
 // Whether it's one of the mode's own degrees, unaltered.

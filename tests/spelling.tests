@@ -29,7 +29,7 @@ test "a quarter tone, which no stack of fifths reaches, gets an offset" {
   expect mode.spell(1, each(Prefer.all)) == Note { degree: 0, offset: 1 }
 }
 
-test "where no accidental is exact, the smallest offset still wins" {
+test "where no accidental on either side is exact, the smallest offset still wins" {
   // C and D are 9 divisions apart, and a sharp is 5.
   expect List.filled_by(8, i => major(53, 31).spell(i + 1)) == [
     Note { degree: 0, offset: 1 },
@@ -41,6 +41,16 @@ test "where no accidental is exact, the smallest offset still wins" {
     Note { degree: 1, offset: -2 },
     Note { degree: 1, offset: -1 },
   ]
+}
+
+test "a degree further away isn't used, even if its accidental is exact" {
+  // E, F and G are at 8, 9 and 13, and a sharp is 3.
+  mode = major(22, 13)
+  e_sharp = Note { degree: 2, accidental: :sharp }
+  respelled = Note { degree: 3, accidental: :sharp, offset: -1 }
+  expect mode.pitch(e_sharp) == 11
+  expect mode.spell(11) == respelled
+  expect mode.translate([e_sharp], mode) == [respelled]
 }
 
 // Only wide steps leave room for a choice of offsets, so these have few notes in a long period.
