@@ -4,6 +4,8 @@
 - **Does a size count if it has two kinds of step but isn't evenly structured?** SPEC.md speaks of both, and they differ just before a stack runs out of new notes. Fifths in 12 divisions give even scales of 2, 3, 5, 7 and 11 notes, but 8, 9 and 10 notes have just two kinds of step too. The package offers them all, and `Scale.is_even` tells them apart.
 - **What does a translated melody keep?** SPEC.md doesn't say. `translate` keeps its pitches, and `fit` moves each to the nearest note of the other scale.
 - **May a pitch be spelled from a degree that isn't next to it?** SPEC.md doesn't say. Only the two neighbors are used, so in 22 divisions `E#4` comes out of `translate` as `F#4-1`, even into its own mode, and Lydian's fourth gets an offset in Locrian. The pitch is right, but the offset misleads if the Note is then played in another tuning. The alternative is to take any exact accidental first, which in 53 divisions would turn `C4+1` into `B#3`.
+- **Should a melody go between different divisions when its pitches can?** Every pitch in 12 divisions is also one in 24, but `translate` and `fit` refuse any two modes whose divisions differ. The alternative is to convert, and refuse only a pitch that falls between divisions.
+- **Should a scale that's too large for memory be refused?** SPEC.md sets no limit, so `notes`, `modes` or `mode_on` for a trillion notes stops the calling program, which has to limit a size that its own users give. The alternative is a limit that callers can change, and a failure for each of them to handle.
 
 ## Rules that must always hold
 1. A scale's steps add up exactly to the period.
@@ -20,7 +22,8 @@
 - A mode is brighter if its pitches add up to more. Of two that tie, which only an uneven scale has, the one on the lower root comes first.
 - A pitch is spelled from the degree just below it with up to two sharps, or the one just above with up to two flats. The smallest offset wins, then the fewest accidentals, and then `prefer`, which is sharps unless it's given.
 - Between modes of one size, `translate` settles that last tie toward the note's own degree, and ignores `prefer`.
-- `nearest` and `fit` go down on a tie.
+- `nearest` and `fit` go down on a tie. Within a step of either end of Int, they may choose a degree whose pitch doesn't fit, and `pitch` then refuses it.
+- A frequency that's too high for an F64, some thousand octaves up, is infinity, and one that's too low is 0.
 - A period's number changes at the mode's root, and pitch 0 is the root in period 0. Text without that number is refused.
 - `read` accepts extra zeros, as in `C04+0`, but no spaces around a note, and `write` adds neither.
 - Letters start at A unless a root is given, and go on from Z to AA. Case matters.

@@ -50,6 +50,8 @@ A Note is a degree, an accidental and an offset. Degree 0 is the root, and degre
 
 `spell` and `translate` only use the two degrees on either side of a pitch, and add an offset if no accidental on those reaches it. So in 22 divisions, where E# lies between F and G, `E#4` is respelled as `F#4-1`.
 
+A name with no sign is always one of the mode's own notes, so in a minor mode that's lettered from C, `E4` is the minor third. To see `Eb4`, translate to the major mode and write with its letters, as the demo does.
+
 A Note has a pitch in any mode. So to turn a major tune minor, or to hear it in 19 divisions, give the same Notes to that mode's `pitch`. `translate` and `fit` put the two roots at the same pitch, and need modes that divide the octave alike.
 
 A period or a pitch may be any size that an Int holds. Finding a scale doesn't list its notes, so it's quick at any size. Its notes, modes and names take memory for each note. Using a mode as a key, or comparing it with an equal one, takes time for each note too, so in a very large scale, use its `root()` instead.

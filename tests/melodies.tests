@@ -139,6 +139,11 @@ test "the nearest degree is the one that a search finds" {
   }
 }
 
+test "the degree that's nearest to the lowest pitch may be too low to have one" {
+  minor = major(12, 7).scale.modes()[4]
+  expect minor.pitch(minor.nearest(Int.min_value())) fails OutOfRange {}
+}
+
 test "the highest and lowest pitches have a nearest degree" {
   for mode in extreme_modes() {
     expect mode.nearest(Int.min_value()).degree < 0

@@ -10,6 +10,13 @@ test "a major scale on C has the usual names" {
   expect notation.write(notation.mode.spell(-2, :flats)) == "Bb-1"
 }
 
+test "letters name a mode's own notes, so a minor third only has a flat in the major mode" {
+  minor = Notation.lettered(major(12, 7).scale.modes()[4], root: "C")
+  third = minor.mode.spell(51)
+  expect minor.write(third) == "E4"
+  expect c_major().write(minor.mode.translate([third], major(12, 7))[0]) == "Eb4"
+}
+
 test "each accidental has its usual sign" {
   notation = Notation.lettered(major(31, 18), root: "C")
   texts: List<Text> = ["Dbb4", "Db4", "D4", "D#4", "D##4"]

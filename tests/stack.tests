@@ -47,6 +47,11 @@ test "in any divisions, an octave is 1200 cents and doubles the frequency" {
   }
 }
 
+test "a frequency beyond an F64 is infinity or 0" {
+  expect Stack(12, 7).frequency(12 * 1100, 440.0) == F64.infinity()
+  expect Stack(12, 7).frequency(-12 * 1100, 440.0) == 0.0
+}
+
 test "the highest and lowest pitches have cents and frequencies" {
   stack = Stack(Int.max_value(), 1)
   pitches = [Int.min_value(), Int.max_value()]
