@@ -40,6 +40,20 @@ pub fn Mode.translate(self, melody: [Note], to: Mode, prefer: Prefer = :sharps) 
     }
   }
 
+  // The modes of an even scale read each other's own notes with one sharp or flat at most.
+  claim if succeeds and @scale == to.scale and @scale.is_even() {
+    every i, note in melody {
+      if note.is_plain() {
+        result[i].offset == 0 and -1 <= sharps_in(result[i].accidental) <= 1
+      }
+    }
+  }
+
+  // A note's own mode never gives it a larger offset.
+  claim if succeeds and self == to {
+    every i, note in melody { magnitude(result[i].offset) <= magnitude(note.offset) }
+  }
+
   prove every note in melody {
     if @pitch(note) returns pitch
         and to.spell(pitch, to.side_of(note.degree, pitch)) returns spelled {

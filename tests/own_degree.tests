@@ -1,6 +1,7 @@
 // Between modes of one size, a translated note may keep its own degree.
 
-import scales { Mode, Notation, Prefer, Stack }
+import scales { Accidental, Mode, Notation, Note, Prefer, Scale, Stack }
+import ./samples { small_modes, small_scales }
 
 // The brightest mode comes first, so those of fifths run from Lydian and major to Locrian.
 fn seven_modes(divisions: Int, interval: Int) -> List<Mode> {
@@ -36,4 +37,56 @@ test "an accidental that passes the next degree comes back from its own mode as 
   names = Notation.lettered(major, root: "C")
   expect major.pitch(names.read("E#4")) == 99
   expect names.write(major.spell(99)) == "F#4-1"
+}
+
+fn expect_modes_read_each_other(scale: Scale) {
+  modes = scale.modes()
+  melody = List.filled_by(2 * scale.size, i => Note { degree: i - scale.size })
+  for from in modes {
+    for to in modes {
+      for note in from.translate(melody, to) {
+        expect note.offset == 0
+        expect note.accidental is :flat | :natural | :sharp
+      }
+    }
+  }
+}
+
+test "the modes of a small even scale need one sign at most for each other's notes" {
+  for scale in small_scales(22).filter(scale => scale.is_even()) {
+    expect_modes_read_each_other(scale)
+  }
+}
+
+test "so do those of the first even scales of any stack" (interval: Int, period: Int) {
+  stack = Stack(12, interval, period) catch _ { return }
+  for scale in stack.family(max_size: 12).filter(scale => scale.is_even()) {
+    expect_modes_read_each_other(scale)
+  }
+}
+
+fn expect_no_larger_offset(mode: Mode, note: Note) {
+  pitch = mode.pitch(note) catch _ { return }
+  respelled = mode.translate([note], mode)[0]
+  expect mode.pitch(respelled) == pitch
+  expect i128(respelled.offset).abs() <= i128(note.offset).abs()
+}
+
+test "a small mode never gives one of its notes a larger offset" {
+  for mode in small_modes(13) {
+    for degree in -1..mode.scale.size {
+      for accidental in Accidental.all {
+        for offset in -2..=2 {
+          expect_no_larger_offset(mode, Note { degree, accidental, offset })
+        }
+      }
+    }
+  }
+}
+
+test "nor does one of the first modes of any stack" (interval: Int, period: Int, note: Note) {
+  stack = Stack(12, interval, period) catch _ { return }
+  for scale in stack.family(max_size: 12) {
+    for mode in scale.modes() { expect_no_larger_offset(mode, note) }
+  }
 }
