@@ -48,7 +48,7 @@ demo/main.stet is a longer program to start from.
 
 A Note is a degree, an accidental and an offset. Degree 0 is the root, and degrees run on through the periods as a keyboard's keys do. A sharp adds the large step less the small one. An offset counts single divisions. In text, the period's number comes before the offset, as in `C4`, `Bb-1` and `F#3+2`.
 
-`spell` and `translate` only use the two degrees on either side of a pitch, and add an offset if no accidental on those reaches it. So in 22 divisions, where E# lies between F and G, `E#4` is respelled as `F#4-1`.
+`spell` only uses the two degrees on either side of a pitch, and adds an offset if no accidental on those reaches it. Between modes of one size, `translate` tries each note's own degree too. So in 22 divisions, where E# lies between F and G, `E#4` comes back from its own mode as it was, though its bare pitch is spelled `F#4-1`. Fewer accidentals still win, so in 12 divisions it comes back as `F4`.
 
 A name with no sign is always one of the mode's own notes, so in a minor mode that's lettered from C, `E4` is the minor third. To see `Eb4`, translate to the major mode and write with its letters, as the demo does.
 

@@ -102,16 +102,3 @@ proof fn spelling_is_from_a_neighbor(mode: Mode, pitch: Int, below: Int, note: N
     degrees_rise(mode, below + 1, note.degree - 1)
   }
 }
-
-// Two spellings that tie are on either side of the pitch, so the one on a degree's side is nearer.
-proof fn side_is_nearer(mode: Mode, pitch: Int, degree: Int) {
-  require Int.min_value() <= pitch <= Int.max_value(), Int.min_value() <= degree <= Int.max_value()
-  claim is_simplest_near(mode, pitch, degree, mode.spell(pitch, mode.side_of(degree, pitch)))
-
-  below = mode.degree_at_or_below(pitch)
-  if degree <= below {
-    degrees_rise(mode, degree, below)
-  } else {
-    degrees_rise(mode, below + 1, degree)
-  }
-}

@@ -12,8 +12,8 @@ DifferentDivisions is Shown {
 }
 
 // Respells a melody in another mode, where it sounds the same. A pitch that the other mode lacks
-// gets an accidental or an offset. Between modes of one size, a choice of a sharp or a flat goes to
-// the one that keeps the note's degree, and otherwise to `prefer`.
+// gets an accidental or an offset. Between modes of one size, a note may also keep its own degree,
+// and a tie goes toward that degree. Otherwise it's spelled as its bare pitch is, with `prefer`.
 pub fn Mode.translate(self, melody: [Note], to: Mode, prefer: Prefer = :sharps) -> List<Note>
     fails DifferentDivisions | OutOfRange {
   claim succeeds == can_carry(self, melody, to)
@@ -22,7 +22,7 @@ pub fn Mode.translate(self, melody: [Note], to: Mode, prefer: Prefer = :sharps) 
     every i, note in melody { to.pitch(result[i]) == @pitch(note) }
   }
 
-  // Between modes of one size, no spelling that's as simple is nearer to the note's own degree.
+  // Between modes of one size, the note's own degree is tried too, and a tie goes toward it.
   claim if succeeds {
     every i, note in melody {
       if @scale.size == to.scale.size {
@@ -54,22 +54,14 @@ pub fn Mode.translate(self, melody: [Note], to: Mode, prefer: Prefer = :sharps) 
     every i, note in melody { magnitude(result[i].offset) <= magnitude(note.offset) }
   }
 
-  prove every note in melody {
-    if @pitch(note) returns pitch
-        and to.spell(pitch, to.side_of(note.degree, pitch)) returns spelled {
-      is_simplest_near(to, pitch, note.degree, spelled)
-    }
-  } by {
-    if @pitch(note) returns pitch { side_is_nearer(to, pitch, note.degree) }
-  }
-
   @check_divisions(to)
   melody.map(note => {
     pitch = @pitch(note)
-    to.spell(
-      pitch,
-      if @scale.size == to.scale.size { to.side_of(note.degree, pitch) } else { prefer },
-    )
+    if @scale.size == to.scale.size {
+      to.spell_near(pitch, note.degree)
+    } else {
+      to.spell(pitch, prefer)
+    }
   })
 }
 
@@ -116,9 +108,10 @@ pub fn Mode.nearest(self, pitch: Int) -> Note {
   Note { degree: if is_above_nearer { below + 1 } else { below } }
 }
 
-// The way from a degree to a pitch.
-fn Mode.side_of(self, degree: Int, pitch: Int) -> Prefer {
-  if @degree_pitch(degree) <= pitch { :sharps } else { :flats }
+// Spells a pitch from a note's own degree, or from one that's next to the pitch.
+fn Mode.spell_near(self, pitch: Int, own: Int) -> Note {
+  below = @degree_at_or_below(pitch)
+  simplest([@reach(own, pitch), @reach(below, pitch), @reach(below + 1, pitch)], own)
 }
 
 fn Mode.distance(self, degree: Int, pitch: Int) -> i128 { (@degree_pitch(degree) - pitch).abs() }

@@ -13,7 +13,7 @@ pub table Accidental | chromas: Int | sign: Str {
 
 // A note as it's written, which has a pitch in any mode. Degree 0 is the root, and the degrees run
 // on through the periods above and below it, as the keys of a keyboard do. The offset is a number
-// of divisions, for the pitches that no accidental on a neighboring degree reaches.
+// of divisions, for what's left of the pitch after the accidental.
 pub data Note { degree: Int, accidental: Accidental = :natural, offset: Int = 0 }
 
 // Whether it's one of the mode's own degrees, unaltered.
@@ -79,21 +79,38 @@ pub fn Mode.spell(self, pitch: Int, prefer: Prefer = :sharps) -> Note {
 
   above = below + 1
   preferred = if prefer == :sharps { below } else { above }
-  candidates = [
-    Note { degree: below },
-    Note { degree: below, accidental: :sharp },
-    Note { degree: below, accidental: :double_sharp },
-    Note { degree: above },
-    Note { degree: above, accidental: :flat },
-    Note { degree: above, accidental: :double_flat },
-  ]
+  simplest([@reach(below, pitch), @reach(above, pitch)], preferred)
+}
 
-  best = candidates.min_by(note => {
-    miss = pitch - @wide_pitch(note)
-    (miss.abs(), note.accidental.chromas.abs(), note.degree != preferred)
+// A Note whose offset may not fit in an Int, since its degree may be far from its pitch.
+data Candidate { degree: Int, accidental: Accidental, offset: i128 }
+
+// Spells a pitch from one degree, with the fewest sharps or flats that come nearest to it.
+fn Mode.reach(self, degree: Int, pitch: Int) -> Candidate {
+  gap = pitch - @degree_pitch(degree)
+  chroma = i128(@scale.large_step - @scale.small_step)
+
+  // One more sign only helps if the pitch is over half a chroma further on.
+  accidental: Accidental = if gap.abs() <= chroma / 2 {
+    :natural
+  } else if gap.abs() <= chroma + chroma / 2 {
+    if gap > 0 { :sharp } else { :flat }
+  } else {
+    if gap > 0 { :double_sharp } else { :double_flat }
+  }
+
+  Candidate { degree, accidental, offset: gap - accidental.chromas * chroma }
+}
+
+// The smallest offset wins, then the fewest sharps or flats, and then the degree nearest `toward`.
+fn simplest(candidates: [Candidate], toward: Int) -> Note {
+  require candidates.size > 0
+
+  best = candidates.min_by(one => {
+    (one.offset.abs(), one.accidental.chromas.abs(), (i128(one.degree) - toward).abs())
   }) else never
 
-  Note { ..best, offset: Int(pitch - @wide_pitch(best)) }
+  Note { degree: best.degree, accidental: best.accidental, offset: Int(best.offset) }
 }
 
 // Every note's pitch fits in an i128.

@@ -129,12 +129,19 @@ pub spec fn is_simpler(note: Note, other: Note) -> Bool {
   }
 }
 
-// Of the simplest spellings of a pitch, the note is the one that's nearest to a degree.
+// The note has the pitch, and is spelled from a degree next to it, or in any way from this degree.
+pub spec fn is_spelling_with(mode: Mode, pitch: Int, degree: Int, note: Note) -> Bool {
+  is_spelling(mode, pitch, note) or (note.degree == degree and pitch_of(mode, note) == pitch)
+}
+
+// Of the simplest of those spellings, the note is the one that's nearest to the degree.
 pub spec fn is_simplest_near(mode: Mode, pitch: Int, degree: Int, note: Note) -> Bool {
   opaque
 
-  is_spelling(mode, pitch, note) and every other: Note {
-    if is_spelling(mode, pitch, other) and other != note and not is_simpler(note, other) {
+  is_spelling_with(mode, pitch, degree, note) and every other: Note {
+    if is_spelling_with(mode, pitch, degree, other)
+        and other != note
+        and not is_simpler(note, other) {
       not is_simpler(other, note)
         and magnitude(note.degree - degree) < magnitude(other.degree - degree)
     }

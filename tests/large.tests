@@ -29,6 +29,15 @@ test "a long melody in a large scale goes to its child, and is written and read 
   expect to.fit(texts.map(text => notation.read(text)), from) == melody
 }
 
+test "a whole large scale goes from its brightest mode to its darkest with no offset" {
+  scale = large_scale()
+  modes = scale.modes()
+  melody = List.filled_by(scale.size, degree => Note { degree })
+  translated = modes[0].translate(melody, modes[scale.size - 1])
+  expect translated[0] == melody[0]
+  expect translated[1..] == melody[1..].map(note => Note { ..note, accidental: :sharp })
+}
+
 test "a mode is found among half a million, which gives its place by brightness" {
   scale = large_scale().stack.scale(514_229)
   modes = scale.modes()

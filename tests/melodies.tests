@@ -81,11 +81,12 @@ test "a melody gets the model's spellings between any two modes, related or not"
     for to in modes {
       (sharps, flats) = (from.translate(melody, to, :sharps), from.translate(melody, to, :flats))
       for i, note in melody {
-        simplest = simplest_notes(to, from.pitch(note))
         if from.scale.size == to.scale.size {
+          simplest = simplest_notes(to, from.pitch(note), own: note.degree)
           expect sharps[i] == simplest.min_by(other => (other.degree - note.degree).abs())
           expect flats[i] == sharps[i]
         } else {
+          simplest = simplest_notes(to, from.pitch(note))
           expect sharps[i] == simplest.first()
           expect flats[i] == simplest.last()
         }

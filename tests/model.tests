@@ -53,8 +53,8 @@ pub fn is_even(pitches: [Int], period: Int) -> Bool {
 pub data Spelling { degree: Int, sharps: Int, offset: Int }
 
 // Returns the spellings that have the smallest offset, and of those the fewest accidentals. If two
-// tie, the one from the lower degree comes first.
-pub fn simplest_spellings(pitches: [Int], period: Int, pitch: Int) -> List<Spelling> {
+// neighbors tie, the lower comes first. A note's own degree is tried too, if it has one.
+pub fn simplest_spellings(pitches: [Int], period: Int, pitch: Int, own: Int?) -> List<Spelling> {
   [small, large] = kinds(steps(pitches, period)) else panic("a mode has two kinds of step")
   var below = pitch.floor_div(period) * pitches.size
   while degree_pitch(pitches, period, below + 1) <= pitch { below += 1 }
@@ -64,6 +64,13 @@ pub fn simplest_spellings(pitches: [Int], period: Int, pitch: Int) -> List<Spell
     for count in 0..=2 {
       reached = degree_pitch(pitches, period, degree) + sign * count * (large - small)
       all.push(Spelling { degree, sharps: sign * count, offset: pitch - reached })
+    }
+  }
+
+  if own is some(degree) {
+    for sharps in -2..=2 {
+      reached = degree_pitch(pitches, period, degree) + sharps * (large - small)
+      all.push_unique(Spelling { degree, sharps, offset: pitch - reached })
     }
   }
 

@@ -1,7 +1,7 @@
 // Between modes of one size, a translated note may keep its own degree.
 
 import scales { Accidental, Mode, Notation, Note, Prefer, Scale, Stack }
-import ./samples { small_modes, small_scales }
+import ./samples { extreme_modes, small_modes, small_scales }
 
 // The brightest mode comes first, so those of fifths run from Lydian and major to Locrian.
 fn seven_modes(divisions: Int, interval: Int) -> List<Mode> {
@@ -37,6 +37,34 @@ test "an accidental that passes the next degree comes back from its own mode as 
   names = Notation.lettered(major, root: "C")
   expect major.pitch(names.read("E#4")) == 99
   expect names.write(major.spell(99)) == "F#4-1"
+}
+
+test "of two spellings that are as simple, the one nearer to the note's own degree wins" {
+  // Ab4 has the same pitch.
+  modes = seven_modes(17, 10)
+  expect translated("F4", modes[0], modes[6], prefer: each(Prefer.all)) == "F#4"
+}
+
+test "only a note's own degree is tried beyond the two next to its pitch" {
+  // C4+1 and B#3 have the same pitch.
+  major = seven_modes(53, 31)[1]
+  expect translated("C4+1 B#3 B#3+1 C4+5", major, major) == "C4+1 B#3 B#3+1 C#4"
+}
+
+test "fewer accidentals beat the note's own degree" {
+  modes = seven_modes(12, 7)
+  expect translated("E#4 C##4 C#4 Db4", modes[1], modes[1]) == "F4 D4 C#4 Db4"
+  expect translated("F4", modes[0], modes[6]) == "G4"
+
+  major = seven_modes(19, 11)[1]
+  expect translated("C##4", major, major) == "Db4"
+}
+
+test "an own degree that's too far from its pitch for any offset is passed over" {
+  narrow = Stack(12, 1, period: 3).scale(2).modes()[0]
+  wide = Stack(12, 1, period: Int.max_value()).scale(2).modes()[0]
+  note = Note { degree: each(-1, 1) * (Int.max_value() / 2) }
+  expect narrow.translate([note], wide) == [wide.spell(narrow.pitch(note))]
 }
 
 fn expect_modes_read_each_other(scale: Scale) {
@@ -88,5 +116,17 @@ test "nor does one of the first modes of any stack" (interval: Int, period: Int,
   stack = Stack(12, interval, period) catch _ { return }
   for scale in stack.family(max_size: 12) {
     for mode in scale.modes() { expect_no_larger_offset(mode, note) }
+  }
+}
+
+test "nor does a huge mode, at the ends of Int" {
+  for mode in extreme_modes() {
+    for offset in [Int.min_value(), Int.max_value()] {
+      for accidental in Accidental.all {
+        for degree in -1..=1 {
+          expect_no_larger_offset(mode, Note { degree, accidental, offset })
+        }
+      }
+    }
   }
 }

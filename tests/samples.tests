@@ -39,12 +39,12 @@ pub fn extreme_modes() -> List<Mode> {
   stacks.flat_map(stack => stack.family(max_size: 7)).flat_map(scale => scale.modes())
 }
 
-// The model's simplest spellings of a pitch, from the lower degree first.
-pub fn simplest_notes(mode: Mode, pitch: Int) -> List<Note> {
+// The model's simplest spellings of a pitch, from the lower neighbor first.
+pub fn simplest_notes(mode: Mode, pitch: Int, own: Int? = none) -> List<Note> {
   accidentals: List<Accidental> = [:double_flat, :flat, :natural, :sharp, :double_sharp]
   (interval, period) = (mode.scale.stack.interval, mode.scale.stack.period)
   pitches = model.from_root(model.notes(interval, period, mode.scale.size), mode.root(), period)
-  model.simplest_spellings(pitches, period, pitch).map(found => {
+  model.simplest_spellings(pitches, period, pitch, own).map(found => {
     Note { degree: found.degree, accidental: accidentals[found.sharps + 2], offset: found.offset }
   })
 }

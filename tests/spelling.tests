@@ -43,14 +43,13 @@ test "where no accidental on either side is exact, the smallest offset still win
   ]
 }
 
-test "a degree further away isn't used, even if its accidental is exact" {
+test "a bare pitch isn't spelled from a degree further away, even if its accidental is exact" {
   // E, F and G are at 8, 9 and 13, and a sharp is 3.
   mode = major(22, 13)
   e_sharp = Note { degree: 2, accidental: :sharp }
   respelled = Note { degree: 3, accidental: :sharp, offset: -1 }
   expect mode.pitch(e_sharp) == 11
   expect mode.spell(11) == respelled
-  expect mode.translate([e_sharp], mode) == [respelled]
 }
 
 // Only wide steps leave room for a choice of offsets, so these have few notes in a long period.
