@@ -55,14 +55,11 @@ pub fn Mode.translate(self, melody: [Note], to: Mode, prefer: Prefer = :sharps) 
   }
 
   @check_divisions(to)
-  melody.map(note => {
-    pitch = @pitch(note)
-    if @scale.size == to.scale.size {
-      to.spell_near(pitch, note.degree)
-    } else {
-      to.spell(pitch, prefer)
-    }
-  })
+  if @scale.size == to.scale.size {
+    melody.map(note => to.spell_near(@pitch(note), note.degree))
+  } else {
+    melody.map(note => to.spell(@pitch(note), prefer))
+  }
 }
 
 // Moves each note of a melody to the nearest degree of another mode, for an instrument that has no
@@ -110,7 +107,23 @@ pub fn Mode.nearest(self, pitch: Int) -> Note {
 
 // Spells a pitch from a note's own degree, or from one that's next to the pitch.
 fn Mode.spell_near(self, pitch: Int, own: Int) -> Note {
+  claim never panics
+  claim terminates
+  claim @pitch(result) == pitch
+  claim result.is_plain() == has_pitch(self, pitch)
+  claim is_simplest_near(self, pitch, own, result)
+  claim every other: Note {
+    if other.degree == own and pitch_of(self, other) == pitch { not is_simpler(other, result) }
+  }
+
   below = @degree_at_or_below(pitch)
+  prove every other: Note {
+    if is_spelling(self, pitch, other) { other.degree == below or other.degree == below + 1 }
+  } by {
+    spelling_is_from_a_neighbor(self, pitch, below, other)
+  }
+
+  proof degree_is_a_note(self, own)
   simplest([@reach(own, pitch), @reach(below, pitch), @reach(below + 1, pitch)], own)
 }
 

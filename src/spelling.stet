@@ -83,7 +83,7 @@ pub fn Mode.spell(self, pitch: Int, prefer: Prefer = :sharps) -> Note {
 }
 
 // A Note whose offset may not fit in an Int, since its degree may be far from its pitch.
-data Candidate { degree: Int, accidental: Accidental, offset: i128 }
+data Candidate { degree: Int, accidental: Accidental, offset: i128 } where offset > i128.min_value()
 
 // Spells a pitch from one degree, with the fewest sharps or flats that come nearest to it.
 fn Mode.reach(self, degree: Int, pitch: Int) -> Candidate {
@@ -104,7 +104,7 @@ fn Mode.reach(self, degree: Int, pitch: Int) -> Candidate {
 
 // The smallest offset wins, then the fewest sharps or flats, and then the degree nearest `toward`.
 fn simplest(candidates: [Candidate], toward: Int) -> Note {
-  require candidates.size > 0
+  proved require any one in candidates { magnitude(one.offset) <= Int.max_value() }
 
   best = candidates.min_by(one => {
     (one.offset.abs(), one.accidental.chromas.abs(), (i128(one.degree) - toward).abs())
