@@ -67,7 +67,8 @@ A period or a pitch may be any size that an Int holds. Finding a scale doesn't l
 - A note is written as its name, one of `bb b # ##` or no sign, its period and any offset. Text that's read always has the name, sign and numbers of the note that it gives.
 - A caller's names are accepted exactly when there's one for each degree, they all differ, and none is empty or has a digit or any of `# b + -`. A mode of any size can be lettered from just its own letters, which run on from the root's and wrap round.
 - A translated melody has the same pitches. It's refused exactly when the divisions differ or a pitch doesn't fit in an Int, and so is a fitted one. A note with no accidental or offset still has none in a larger scale of the same stack on the same root.
-- A translated note has a simplest spelling. A tie goes toward its own degree between modes of one size, and otherwise to `prefer`.
+- Between modes of one size, a translated note has the simplest spelling that its own degree or the two next to its pitch can give, and a tie goes toward its own degree. Between other modes, it's spelled as its bare pitch is.
+- Between two modes of one scale that `is_even` accepts, a note with no accidental or offset comes out with no offset, and with one sharp or flat at most. Translating any note into its own mode never makes its offset larger.
 - No degree is nearer to a pitch than the one that `nearest` or `fit` chooses, and a tie goes down.
 - No call panics, so no sum overflows and no index is out of range.
 

@@ -17,3 +17,4 @@ part src/notation
 part src/melodies
 part src/terms
 part proofs/three_gaps, proofs/family, proofs/modes, proofs/spelling, proofs/notation
+part proofs/evenness

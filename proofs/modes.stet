@@ -22,11 +22,11 @@ proof fn next_in_list(scale: Scale, notes: [Int], at: Int) {
   require are_notes_of(scale, notes), 0 <= at < notes.size
 
   spec next = if at + 1 < notes.size { notes[at + 1] } else { scale.stack.period }
+  claim next_above(scale.stack, scale.size, notes[at]) == next
   claim next - notes[at] == scale.large_step or next - notes[at] == scale.small_step
 
   notes_fill_a_period(scale, notes)
   prove is_note(scale, notes[at])
-  prove next_above(scale.stack, scale.size, notes[at]) == next
 }
 
 proof fn step_is_large_or_small(mode: Mode, degree: Int) {

@@ -54,6 +54,18 @@ pub fn Mode.translate(self, melody: [Note], to: Mode, prefer: Prefer = :sharps) 
     every i, note in melody { magnitude(result[i].offset) <= magnitude(note.offset) }
   }
 
+  prove every note in melody {
+    if @scale == to.scale and @scale.is_even() {
+      are_within_a_sign(
+        @scale,
+        pitch_of_degree(self, note.degree),
+        pitch_of_degree(to, note.degree),
+      )
+    }
+  } by {
+    even_modes_are_close(self, to, note.degree)
+  }
+
   @check_divisions(to)
   if @scale.size == to.scale.size {
     melody.map(note => to.spell_near(@pitch(note), note.degree))
@@ -114,6 +126,10 @@ fn Mode.spell_near(self, pitch: Int, own: Int) -> Note {
   claim is_simplest_near(self, pitch, own, result)
   claim every other: Note {
     if other.degree == own and pitch_of(self, other) == pitch { not is_simpler(other, result) }
+  }
+
+  claim if are_within_a_sign(@scale, pitch, pitch_of_degree(self, own)) {
+    result.offset == 0 and -1 <= sharps_in(result.accidental) <= 1
   }
 
   below = @degree_at_or_below(pitch)
