@@ -25,9 +25,6 @@ proof fn one_large_step(mode: Mode, degree: Int) {
 
   steps_add_chromas(mode, 0, degree)
   steps_add_chromas(mode, degree, mode.scale.size)
-  prove mode.scale.small_count == mode.scale.size - 1
-  prove mode.scale.stack.period
-    == mode.scale.large_step + (mode.scale.size - 1) * mode.scale.small_step
 }
 
 // At the full size, each step goes `above` notes along the stack, and it's a fall just when that
@@ -46,6 +43,7 @@ spec fn place_of(mode: Mode, degree: Int) -> Int {
   if at < mode.scale.size { at } else { at - mode.scale.size }
 }
 
+// The note after note k is the one that the three-gap theorem names.
 proof fn one_step(mode: Mode, degree: Int, k: Int) {
   require mode.scale.size == mode.scale.neighbors.full_size(), 0 <= degree < mode.scale.size
   require 0 <= k < mode.scale.size,
@@ -60,11 +58,10 @@ proof fn one_step(mode: Mode, degree: Int, k: Int) {
   notes_fill_a_period(mode.scale, mode.notes)
   next_in_list(mode.scale, mode.notes, place_of(mode, degree))
   three_gaps(stack, mode.scale.size, near)
-  prove step_at(stack, mode.scale.size, k) == gap_at(mode.scale.size, near, k)
   if k < near.below { notes_add(stack, k, near.above) } else { notes_add(stack, next, near.below) }
-  unfolded(stack, next)
 }
 
+// From a root at note `first`, the falls on the way give a degree's note and its pitch.
 proof fn walk_to_degree(mode: Mode, first: Int, degree: Int) {
   require mode.scale.size == mode.scale.neighbors.full_size(), 0 <= degree <= mode.scale.size
   require 0 <= first < mode.scale.size, mode.root() == stacked(mode.scale.stack, first)
@@ -81,10 +78,10 @@ proof fn walk_to_degree(mode: Mode, first: Int, degree: Int) {
     walk_to_degree(mode, first, degree - 1)
     before = falls_from(mode.scale, first, degree - 1)
     one_step(mode, degree - 1, first + (degree - 1) * near.above - before * mode.scale.size)
-    prove falls == before or falls == before + 1
   }
 }
 
+// Two pitches are the same, or one sharp apart.
 spec fn are_within_a_sign(scale: Scale, one: Int, other: Int) -> Bool {
   one == other or magnitude(one - other) == scale.large_step - scale.small_step
 }
@@ -99,11 +96,12 @@ proof fn walks_differ_by_a_fall(a: Mode, b: Mode, from_a: Int, from_b: Int, degr
 
   near = a.scale.neighbors
   two_steps_exactly_when(a.scale.stack, a.scale.size, near)
-  prove a.scale.large_step - a.scale.small_step == magnitude(near.rise - near.fall)
   walk_to_degree(a, from_a, degree)
   walk_to_degree(b, from_b, degree)
   more = falls_from(a.scale, from_a, degree) - falls_from(b.scale, from_b, degree)
   prove -1 <= more <= 1
+
+  // A fall in place of a rise moves the degree by one chroma.
   prove a.height(degree) - b.height(degree) == more * (near.fall - near.rise)
 }
 
@@ -115,10 +113,10 @@ proof fn even_modes_are_close(a: Mode, b: Mode, degree: Int) {
   within = degree.floor_mod(size)
   prove are_within_a_sign(a.scale, a.height(within), b.height(within)) by {
     if a.scale.large_count == 1 {
+      // In each mode, the degree has either no large step below it or one.
       one_large_step(a, within)
       one_large_step(b, within)
     } else {
-      prove is_note(a.scale, a.root()) and is_note(b.scale, b.root())
       prove every i in 0..size {
         every j in 0..size {
           if stacked(stack, i) == a.root() and stacked(stack, j) == b.root() {
