@@ -1,10 +1,7 @@
 # Notes
 
 ## Open questions
-- **Does a size count if it has two kinds of step but isn't evenly structured?** SPEC.md speaks of both, and they differ just before a stack runs out of new notes. Fifths in 12 divisions give even scales of 2, 3, 5, 7 and 11 notes, but 8, 9 and 10 notes have just two kinds of step too. The package offers them all, and `Scale.is_even` tells them apart.
-- **What does a translated melody keep?** SPEC.md doesn't say. `translate` keeps its pitches, and `fit` moves each to the nearest note of the other scale.
-- **Should a melody go between different divisions when its pitches can?** Every pitch in 12 divisions is also one in 24, but `translate` and `fit` refuse any two modes whose divisions differ. The alternative is to convert, and refuse only a pitch that falls between divisions.
-- **Should a scale that's too large for memory be refused?** SPEC.md sets no limit, so `notes`, `modes` or `mode_on` for a trillion notes stops the calling program, which has to limit a size that its own users give. The alternative is a limit that callers can change, and a failure for each of them to handle.
+None.
 
 ## Rules that must always hold
 1. A scale's steps add up exactly to the period.
@@ -19,10 +16,14 @@
 
 ## Other rules
 - An interval that's negative or wider than the period is folded into it. One that's a whole number of periods is refused.
+- A size with two kinds of step is offered even if it isn't evenly structured, as 8, 9 and 10 fifths in 12 divisions aren't. `is_even` tells them apart.
+- A scale's size has no limit, so a program has to limit a size that its own users give.
 - A size whose steps are all equal isn't in the family, so a family may be empty.
 - A mode is brighter if its pitches add up to more. Of two that tie, which only an uneven scale has, the one on the lower root comes first.
 - A pitch is spelled from the degree just below it with up to two sharps, or the one just above with up to two flats. The smallest offset wins, then the fewest accidentals, and then `prefer`, which is sharps unless it's given.
 - Between modes of one size, `translate` also tries the note's own degree, with no sign or up to two sharps or flats. The smallest offset wins, then the fewest accidentals, and then the degree nearest to the note's own, so `prefer` is ignored. No other degree that isn't next to a pitch is ever used.
+- `translate` and `fit` refuse any two modes whose divisions differ, even from 12 to 24, where every pitch could be kept.
+- `fit` moves each pitch to the nearest note of the other mode, where `translate` keeps it.
 - `nearest` and `fit` go down on a tie. Within a step of either end of Int, they may choose a degree whose pitch doesn't fit, and `pitch` then refuses it.
 - A frequency that's too high for an F64, some thousand octaves up, is infinity, and one that's too low is 0.
 - A period's number changes at the mode's root, and pitch 0 is the root in period 0. Text without that number is refused.
