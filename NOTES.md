@@ -13,6 +13,9 @@ None.
 7. A brighter mode never comes after a darker one.
 8. Between two modes of one even scale, a note with no accidental or offset comes out with no offset, and with one sharp or flat at most.
 9. Translating a note into its own mode never makes its offset larger.
+10. Each key of a keyboard is higher than the one before, and every note of the mode between the keyboard's ends has a key.
+11. Unless the nearest keys are asked for, a melody's keys have exactly its pitches, and any key's note leads back to that key.
+12. A synthesizer that loads both Scala texts tunes every audible key within a thousandth of a cent of the keyboard's frequency for it.
 
 ## Other rules
 - An interval that's negative or wider than the period is folded into it. One that's a whole number of periods is refused.
@@ -30,3 +33,15 @@ None.
 - `read` accepts extra zeros, as in `C04+0`, but no spaces around a note, and `write` adds neither.
 - Letters start at A unless a root is given, and go on from Z to AA. Case matters.
 - A caller's names have to differ, and can't be empty or have a digit or any of `# b + -`, since they wouldn't read back.
+
+### Keyboards
+- The root key plays the root in a given period, and the layout repeats each period, up and down. Each key plays the next degree, unless there are black keys.
+- With black keys, every large step has one key inside it. It plays the sharp of the degree below, or the flat of the degree above if that degree is listed. The list's order and repeats don't matter.
+- The reference key sounds exactly at the reference frequency, and every other key is tuned from it by the difference in their pitches.
+- A keyboard is refused for the first of these that it has: a root key or a reference key outside 0 to 127, a reference frequency that isn't from 1 to 100,000 Hz, a listed degree that's out of range or has no black key just below it, or a key whose pitch doesn't fit in an Int. Asking about a key outside 0 to 127 is refused too.
+- A keyboard is never refused for its keys' frequencies. They may be infinity or 0, and two keys that are too close for an F64 have the same one.
+- A melody is played with the two roots at the same pitch, and is refused if the divisions differ, even if it's empty. Otherwise the failure names the first note that has no key.
+- A note that's lower than key 0 or higher than key 127 is beyond the ends, however near it is, and so is one whose pitch doesn't fit in an Int. It's refused even if the nearest keys are asked for. A note that's midway between two keys then takes the lower.
+- The Scala texts have no comments, and each line ends with a newline. With N keys to a period, the scale has a description such as `5L 2s in 31 divisions`, N, and the cents of each key after the root, up to the period itself. It covers a whole period even if the keyboard is shorter.
+- Cents there have six decimals, rounded from the exact value, with a half going up.
+- The mapping has N, 0, 127, the root key, the reference key, its frequency with six decimals, N, and the numbers from 0 to N-1.
