@@ -15,6 +15,7 @@ part src/modes
 part src/spelling
 part src/notation
 part src/melodies
+part src/keyboard
 part src/terms
 part proofs/three_gaps, proofs/family, proofs/modes, proofs/spelling, proofs/notation
 part proofs/evenness

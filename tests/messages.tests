@@ -1,6 +1,6 @@
 // What a caller's users are shown when something is refused.
 
-import scales { Notation, Note, Stack }
+import scales { Keyboard, Notation, Note, Stack }
 import ./samples { major }
 
 test "a refused stack says what's wrong with it" {
@@ -41,4 +41,14 @@ test "a refused melody says why its pitches can't be kept" {
     and "{e}" == "a melody in 19 divisions can't keep its pitches in 12"
   expect major(12, 7).pitch(Note { degree: Int.max_value() }) fails e
     and "{e}" == "the note is too high or too low"
+}
+
+test "a refused keyboard or key says what's wrong with it" {
+  mode = major(12, 7)
+  expect Keyboard(mode, root_key: 128) fails e
+    and "{e}" == "the root key is 128, but keys run from 0 to 127"
+  expect Keyboard(mode, root_period: 1_000_000_000_000_000_000) fails e
+    and "{e}" == "the pitch of key 0 would be too high or too low"
+  expect Keyboard(mode).note(128) fails e
+    and "{e}" == "there's no key 128, since keys run from 0 to 127"
 }

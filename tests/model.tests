@@ -81,3 +81,18 @@ pub fn simplest_spellings(pitches: [Int], period: Int, pitch: Int, own: Int?) ->
 fn degree_pitch(pitches: [Int], period: Int, degree: Int) -> Int {
   degree.floor_div(pitches.size) * period + pitches[degree.floor_mod(pitches.size)]
 }
+
+pub data KeyModel { spelling: Spelling, pitch: Int }
+
+// Lists every note within 128 keys of the root, and takes the 128 that fall on the keyboard.
+pub fn keys(pitches: [Int], period: Int, root_key: Int, root_period: Int) -> List<KeyModel> {
+  root = root_period * pitches.size
+  var all = List<KeyModel>()
+  for degree in root - 128..root + 128 {
+    pitch = degree_pitch(pitches, period, degree)
+    all.push(KeyModel { spelling: Spelling { degree, sharps: 0, offset: 0 }, pitch })
+  }
+
+  at = all.find_where(key => key.pitch == root_period * period) else panic("the root is listed")
+  copy all[at - root_key..at - root_key + 128]
+}

@@ -41,10 +41,19 @@ pub fn extreme_modes() -> List<Mode> {
 
 // The model's simplest spellings of a pitch, from the lower neighbor first.
 pub fn simplest_notes(mode: Mode, pitch: Int, own: Int? = none) -> List<Note> {
-  accidentals: List<Accidental> = [:double_flat, :flat, :natural, :sharp, :double_sharp]
-  (interval, period) = (mode.scale.stack.interval, mode.scale.stack.period)
-  pitches = model.from_root(model.notes(interval, period, mode.scale.size), mode.root(), period)
-  model.simplest_spellings(pitches, period, pitch, own).map(found => {
-    Note { degree: found.degree, accidental: accidentals[found.sharps + 2], offset: found.offset }
-  })
+  model.simplest_spellings(model_pitches(mode), mode.scale.stack.period, pitch, own).map(as_note)
 }
+
+// One period of a mode, as the model works it out.
+pub fn model_pitches(mode: Mode) -> List<Int> {
+  (interval, period) = (mode.scale.stack.interval, mode.scale.stack.period)
+  model.from_root(model.notes(interval, period, mode.scale.size), mode.root(), period)
+}
+
+pub fn as_note(found: model.Spelling) -> Note {
+  accidentals: List<Accidental> = [:double_flat, :flat, :natural, :sharp, :double_sharp]
+  Note { degree: found.degree, accidental: accidentals[found.sharps + 2], offset: found.offset }
+}
+
+// Interval 15 in 41 divisions, with a period of 65 that's near a twelfth.
+pub fn nine_in_a_twelfth() -> Mode { Stack(41, 15, period: 65).scale(9).modes()[0] }

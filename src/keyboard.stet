@@ -1,0 +1,66 @@
+// Lays a mode on the keys of a MIDI keyboard.
+
+part of scales
+
+const key_count = 128
+
+pub type MidiKey = Int where 0 <= it < key_count
+
+// A mode on MIDI keys 0 to 127, in a layout that repeats each period.
+pub type Keyboard {
+  pub readonly mode: Mode,
+  pub readonly root_key: MidiKey,
+  // How far above the root each key of one period is, even if that's more keys than there are.
+  heights: List<Int>,
+  notes: List<Note>,
+  pitches: List<Int>,
+} where notes.size == key_count, pitches.size == key_count
+
+// Why a keyboard can't be made. `pitch_out_of_range` holds the lowest key that's at fault.
+pub type BadKeyboard = bad_root_key(Int) | pitch_out_of_range(Int)
+
+BadKeyboard is Shown {
+  fn text(self) -> Text {
+    match self {
+      :bad_root_key(key) => "the root key is {key}, but keys run from 0 to 127"
+      :pitch_out_of_range(key) => "the pitch of key {key} would be too high or too low"
+    }
+  }
+}
+
+pub data NoSuchKey { key: Int }
+
+NoSuchKey is Shown {
+  fn text(self) -> Text { "there's no key {@key}, since keys run from 0 to 127" }
+}
+
+// The root key plays the mode's root in `root_period`.
+pub fn Keyboard.new(take mode: Mode, root_key: Int = 60, root_period: Int = 4) -> Keyboard
+    fails BadKeyboard {
+  root = MidiKey.of(root_key) else fail :bad_root_key(root_key)
+
+  cycle = List.filled_by(mode.scale.size, degree => Note { degree })
+  heights = cycle.map(note => Int(mode.wide_pitch(note)))
+  var notes = List<Note>(), pitches = List<Int>()
+  for key in 0..key_count {
+    periods = i128(root_period) + (key - root).floor_div(cycle.size)
+    within = (key - root).floor_mod(cycle.size)
+    pitch =
+      Int.of(periods * mode.scale.stack.period + heights[within]) else fail :pitch_out_of_range(key)
+
+    degree = Int(periods * mode.scale.size + cycle[within].degree)
+    notes.push(Note { ..cycle[within], degree })
+    pitches.push(pitch)
+  }
+
+  Keyboard { mode, root_key: root, heights, notes, pitches }
+}
+
+pub fn Keyboard.keys_per_period(self) -> Int { @heights.size }
+
+pub fn Keyboard.note(self, key: Int) -> Note fails NoSuchKey { @notes[midi_key(key)] }
+
+// Returns how many divisions a key is above the root in period 0.
+pub fn Keyboard.pitch(self, key: Int) -> Int fails NoSuchKey { @pitches[midi_key(key)] }
+
+fn midi_key(key: Int) -> MidiKey fails NoSuchKey { MidiKey.of(key) else fail NoSuchKey { key } }
