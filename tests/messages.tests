@@ -47,6 +47,10 @@ test "a refused keyboard or key says what's wrong with it" {
   mode = major(12, 7)
   expect Keyboard(mode, root_key: 128) fails e
     and "{e}" == "the root key is 128, but keys run from 0 to 127"
+  expect Keyboard(mode, :black_keys, flats: [7]) fails e
+    and "{e}" == "a flat is listed for degree 7, which the scale lacks"
+  expect Keyboard(mode, :black_keys, flats: [3]) fails e
+    and "{e}" == "degree 3 has no black key below it to play its flat"
   expect Keyboard(mode, root_period: 1_000_000_000_000_000_000) fails e
     and "{e}" == "the pitch of key 0 would be too high or too low"
   expect Keyboard(mode).note(128) fails e

@@ -84,14 +84,42 @@ fn degree_pitch(pitches: [Int], period: Int, degree: Int) -> Int {
 
 pub data KeyModel { spelling: Spelling, pitch: Int }
 
-// Lists every note within 128 keys of the root, and takes the 128 that fall on the keyboard.
-pub fn keys(pitches: [Int], period: Int, root_key: Int, root_period: Int) -> List<KeyModel> {
+// Returns the degrees of one period that have a large step just below them.
+pub fn above_large_steps(pitches: [Int], period: Int) -> List<Int> {
+  all = steps(pitches, period)
+  List
+    .filled_by(all.size, degree => degree)
+    .filter(degree => { all[(degree - 1).floor_mod(all.size)] == all.max() })
+}
+
+// Lists every note within 128 degrees of the root, and takes the 128 that fall on the keyboard.
+pub fn keys(
+  pitches: [Int],
+  period: Int,
+  has_black_keys: Bool,
+  flats: [Int],
+  root_key: Int,
+  root_period: Int,
+) -> List<KeyModel> {
+  [small, large] = kinds(steps(pitches, period)) else panic("a mode has two kinds of step")
   root = root_period * pitches.size
-  var all = List<KeyModel>()
+  var spellings = List<Spelling>()
   for degree in root - 128..root + 128 {
-    pitch = degree_pitch(pitches, period, degree)
-    all.push(KeyModel { spelling: Spelling { degree, sharps: 0, offset: 0 }, pitch })
+    step = degree_pitch(pitches, period, degree) - degree_pitch(pitches, period, degree - 1)
+    spellings.push(Spelling { degree, sharps: 0, offset: 0 })
+    if has_black_keys and step == large {
+      is_flat = flats.has(degree.floor_mod(pitches.size))
+      (from, sharps) = if is_flat { (degree, -1) } else { (degree - 1, 1) }
+      spellings.push(Spelling { degree: from, sharps, offset: 0 })
+    }
   }
+
+  all = spellings
+    .map(spelling => {
+      pitch = degree_pitch(pitches, period, spelling.degree) + spelling.sharps * (large - small)
+      KeyModel { spelling, pitch }
+    })
+    .sorted_by(key => key.pitch)
 
   at = all.find_where(key => key.pitch == root_period * period) else panic("the root is listed")
   copy all[at - root_key..at - root_key + 128]
