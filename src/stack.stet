@@ -41,6 +41,7 @@ pub fn Stack.new(divisions: Int, interval: Int, period: Int? = none) -> Stack fa
 pub fn Stack.cents(self, pitch: Int) -> F64 { 1200.0 * F64(pitch) / F64(@divisions) }
 
 // Returns the frequency of a pitch, given that of pitch 0.
-pub fn Stack.frequency(self, pitch: Int, base: F64) -> F64 {
-  base * F64(2).pow(F64(pitch) / F64(@divisions))
-}
+pub fn Stack.frequency(self, pitch: Int, base: F64) -> F64 { base * @ratio(F64(pitch)) }
+
+// What a frequency is multiplied by when it rises this many divisions.
+fn Stack.ratio(self, rise: F64) -> F64 { F64(2).pow(rise / F64(@divisions)) }

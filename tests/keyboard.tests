@@ -7,15 +7,27 @@ fn names(keyboard: Keyboard, root: Str, keys: [Int]) -> Text {
   keys.map(key => notation.write(keyboard.note(key))).join(" ")
 }
 
+fn frequencies(keyboard: Keyboard, keys: [Int]) -> Text {
+  keys.map(key => keyboard.frequency(key).to_fixed(3)).join(" ")
+}
+
 test "in the plain layout, each key plays the next degree" {
   keyboard = Keyboard(major(12, 7))
   expect names(keyboard, "C", [59, 60, 61, 67, 69]) == "B3 C4 D4 C5 E5"
+  expect frequencies(keyboard, [59, 60, 61, 67, 69]) == "164.814 174.614 195.998 349.228 440.000"
   expect keyboard.keys_per_period() == 7
 }
 
 test "the root may be on any key and in any period, which needn't be an octave" {
-  keyboard = Keyboard(nine_in_a_twelfth(), root_key: 48, root_period: 0)
+  keyboard = Keyboard(
+    nine_in_a_twelfth(),
+    root_key: 48,
+    root_period: 0,
+    reference_key: 48,
+    reference_frequency: 220.0,
+  )
   expect names(keyboard, "A", [47, 49, 57]) == "I-1 B0 A1"
+  expect frequencies(keyboard, [47, 49, 57]) == "202.168 260.522 660.185"
   expect keyboard.pitch(57) == 65
 }
 
@@ -24,6 +36,7 @@ test "major in 12 divisions with black keys is a piano" {
   keys = [0, 60, 61, 69, 127]
   expect names(piano, "C", keys) == "C-1 C4 C#4 A4 G9"
   expect keys.map(key => piano.pitch(key)) == [-12, 48, 49, 57, 115]
+  expect frequencies(piano, keys) == "8.176 261.626 277.183 440.000 12543.854"
   expect piano.keys_per_period() == 12
 }
 
@@ -32,6 +45,7 @@ test "a listed degree's flat takes the place of a sharp, whatever the list's ord
   keyboard = Keyboard(major(31, 18), :black_keys, flats)
   expect names(keyboard, "C", List.filled_by(13, i => 60 + i))
     == "C4 C#4 D4 Eb4 E4 F4 F#4 G4 G#4 A4 Bb4 B4 C5"
+  expect frequencies(keyboard, [60]) == "263.092"
 }
 
 test "the root's flat is the last key of the period before" {
@@ -85,8 +99,49 @@ test "a key outside 0 to 127 is refused" {
   key = each(Int.min_value(), -1, 128, Int.max_value())
   keyboard = Keyboard(major(12, 7))
   expect Keyboard(major(12, 7), root_key: key) fails e and e == :bad_root_key(key)
+  expect Keyboard(major(12, 7), reference_key: key) fails e and e == :bad_reference_key(key)
+  expect keyboard.frequency(key) fails e and e == NoSuchKey { key }
   expect keyboard.note(key) fails e and e == NoSuchKey { key }
   expect keyboard.pitch(key) fails e and e == NoSuchKey { key }
+}
+
+test "the reference key sounds exactly at any frequency from 1 to 100,000 Hz" {
+  (key, hertz) = (each(0, 61, 127), each(1.0, 432.123_456_789, 100_000.0))
+  keyboard = Keyboard(major(31, 18), :black_keys, reference_key: key, reference_frequency: hertz)
+  expect keyboard.frequency(key) == hertz
+}
+
+test "any other reference frequency is refused" {
+  (too_low, too_high) = (F64(1).nextafter(0.0), F64(100_000).nextafter(F64.infinity()))
+  for hertz in [0.5, 0.0, -440.0, F64.nan(), F64.infinity(), too_low, too_high] {
+    expect Keyboard(major(12, 7), reference_frequency: hertz) fails :bad_reference_frequency
+  }
+}
+
+test "of several faults, the one that NOTES.md lists first is given" {
+  (mode, far) = (major(12, 7), Int.max_value())
+  expect Keyboard(mode, :plain, [2], 128, far, -1, 0.5) fails :bad_root_key(128)
+  expect Keyboard(mode, :plain, [2], 60, far, -1, 0.5) fails :bad_reference_key(-1)
+  expect Keyboard(mode, :plain, [2], 60, far, 69, 0.5) fails :bad_reference_frequency
+  expect Keyboard(mode, :plain, [2], 60, far) fails :no_black_key_below(2)
+}
+
+test "the root's period changes no frequency, however far off it is" {
+  usual = Keyboard(major(12, 7), :black_keys)
+  far = Keyboard(major(12, 7), :black_keys, root_period: each(-1, 1) * 700_000_000_000_000_001)
+  for key in 0..128 { expect far.frequency(key) == usual.frequency(key) }
+}
+
+test "two keys are in tune even if their pitches differ by more than an Int holds" {
+  // Each step is about a 64th of an octave, so the keyboard has nearly all of Int's range.
+  mode = Stack(Int.max_value(), (1 << 57) + 1).scale(64).modes()[0]
+  keyboard = Keyboard(mode, root_key: 64, root_period: 0, reference_key: 0)
+  expect frequencies(keyboard, [0, 64, 96, 127]) == "440.000 880.000 1244.508 1741.041"
+}
+
+test "a key's frequency may be infinity or 0" {
+  keyboard = Keyboard(Stack(1, 40, period: 100).scale(2).modes()[0])
+  expect keyboard.frequency(0) == 0.0 and keyboard.frequency(127) == F64.infinity()
 }
 
 test "a keyboard is refused if its pitches are far beyond an Int" {

@@ -47,6 +47,10 @@ test "a refused keyboard or key says what's wrong with it" {
   mode = major(12, 7)
   expect Keyboard(mode, root_key: 128) fails e
     and "{e}" == "the root key is 128, but keys run from 0 to 127"
+  expect Keyboard(mode, reference_key: -1) fails e
+    and "{e}" == "the reference key is -1, but keys run from 0 to 127"
+  expect Keyboard(mode, reference_frequency: 0.5) fails e
+    and "{e}" == "the reference frequency isn't a number from 1 to 100,000 Hz"
   expect Keyboard(mode, :black_keys, flats: [7]) fails e
     and "{e}" == "a flat is listed for degree 7, which the scale lacks"
   expect Keyboard(mode, :black_keys, flats: [3]) fails e
