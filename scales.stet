@@ -16,6 +16,7 @@ part src/spelling
 part src/notation
 part src/melodies
 part src/keyboard
+part src/playing
 part src/terms
 part proofs/three_gaps, proofs/family, proofs/modes, proofs/spelling, proofs/notation
 part proofs/evenness

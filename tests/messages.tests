@@ -60,3 +60,11 @@ test "a refused keyboard or key says what's wrong with it" {
   expect Keyboard(mode).note(128) fails e
     and "{e}" == "there's no key 128, since keys run from 0 to 127"
 }
+
+test "a melody that can't be played says which note has no key" {
+  (mode, root) = (major(12, 7), Note { degree: 28 })
+  expect Keyboard(mode).play([root, Note { ..root, accidental: :sharp }], mode) fails e
+    and "{e}" == "the note at position 1 is between two keys"
+  expect Keyboard(mode).play([Note { degree: 1000 }], mode) fails e
+    and "{e}" == "the note at position 0 is beyond the keyboard's ends"
+}
