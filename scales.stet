@@ -17,6 +17,7 @@ part src/notation
 part src/melodies
 part src/keyboard
 part src/playing
+part src/scala
 part src/terms
 part proofs/three_gaps, proofs/family, proofs/modes, proofs/spelling, proofs/notation
 part proofs/evenness

@@ -1,6 +1,6 @@
 // Work or memory that grew with the square of a scale's size would stop these from finishing.
 
-import scales { Notation, Note, Scale, Stack }
+import scales { Keyboard, Notation, Note, Scale, Stack }
 
 // A golden interval, whose sizes are the Fibonacci numbers.
 fn large_scale() -> Scale {
@@ -57,4 +57,21 @@ test "a call that lists no notes is quick for every mode of a large scale" {
     expect others[0].pitch(mode.translate([note], others[0])[0]) == 100
     expect mode.fit([note], others[0]) == [others[0].nearest(100)]
   }
+}
+
+test "a mode with more notes than there are keys is laid out, played and written in full" {
+  scale = large_scale()
+  mode = scale.mode_on(0) else panic("0 is always a note")
+  steps = mode.steps()
+  flats = List.filled_by(scale.size - 1, i => i + 1).filter(i => steps[i - 1] == scale.large_step)
+  keyboard = Keyboard(mode, :black_keys, flats)
+  size = scale.size + scale.large_count
+  expect keyboard.keys_per_period() == size
+
+  keys = List.filled_by(50_000, i => i % 128)
+  expect keyboard.play(keys.map(key => keyboard.note(key)), mode) == keys
+
+  (scl, kbm) = (keyboard.scl(), keyboard.kbm())
+  expect scl.lines().size == size + 2 and scl.ends_with("\n1200.000000\n")
+  expect kbm.lines().size == size + 7 and kbm.ends_with("\n{size - 1}\n")
 }
