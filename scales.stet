@@ -20,4 +20,4 @@ part src/playing
 part src/scala
 part src/terms
 part proofs/three_gaps, proofs/family, proofs/modes, proofs/spelling, proofs/notation
-part proofs/evenness
+part proofs/evenness, proofs/keyboard

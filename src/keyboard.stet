@@ -21,6 +21,27 @@ pub type Keyboard {
   notes: List<Note>,
   pitches: List<Int>,
 } where notes.size == key_count, pitches.size == key_count
+  claim every key in 0..key_count { @pitches[key] == pitch_of(@mode, @notes[key]) }
+
+  // Each key is higher than those before it, and no note of the mode between the ends is left out.
+  claim every high in 0..key_count {
+    every low in 0..high { @pitches[low] < @pitches[high] }
+  }
+
+  claim every degree: Int {
+    if @pitches[0] <= pitch_of_degree(@mode, degree) <= @pitches[key_count - 1] {
+      @notes.has(Note { degree })
+    }
+  }
+
+  // One period's heights give the pitch of every key.
+  claim @heights.size >= 2 and @heights[0] == 0
+  claim every height in @heights { 0 <= height < @mode.scale.stack.period }
+  claim every key in 0..key_count {
+    @pitches[key] - @pitches[@root_key]
+      == (key - @root_key).floor_div(@heights.size) * @mode.scale.stack.period
+        + @heights[(key - @root_key).floor_mod(@heights.size)]
+  }
 
 // Why a keyboard can't be made. `pitch_out_of_range` holds the lowest key that's at fault.
 pub type BadKeyboard =
@@ -62,19 +83,74 @@ pub fn Keyboard.new(
   reference_key: Int = 69,
   reference_frequency: F64 = 440.0,
 ) -> Keyboard fails BadKeyboard {
+  spec given = old mode
+
+  claim succeeds
+    == (0 <= root_key <= 127
+      and 0 <= reference_key <= 127
+      and 1.0 <= reference_frequency <= 100_000.0
+      and (every degree in flats { can_be_flat(given, layout, degree) })
+      and every key in 0..=127 {
+        fits_in_int(pitch_at(given, flats, key_place(given, layout, root_period, key - root_key)))
+      })
+
+  claim if succeeds {
+    result.mode == given
+      and result.root_key == root_key
+      and result.reference_key == reference_key
+      and result.reference_frequency == reference_frequency
+  }
+
+  claim if succeeds {
+    every key in 0..=127 {
+      is_note_at(
+        given,
+        flats,
+        key_place(given, layout, root_period, key - root_key),
+        result.notes[key],
+      )
+    }
+  }
+
+  // That many keys lead from one root to the next, and the heights are theirs.
+  claim if succeeds {
+    key_place(given, layout, 0, result.keys_per_period()) == key_place(given, layout, 1, 0)
+      and every i, height in result.heights {
+        height == pitch_at(given, flats, key_place(given, layout, 0, i))
+      }
+  }
+
   root = MidiKey.of(root_key) else fail :bad_root_key(root_key)
   reference = MidiKey.of(reference_key) else fail :bad_reference_key(reference_key)
   if not (1.0 <= reference_frequency <= 100_000.0) { fail :bad_reference_frequency }
   for degree in flats {
     if not (0 <= degree < mode.scale.size) { fail :no_such_degree(degree) }
     below = (degree - 1).floor_mod(mode.scale.size)
+    proof black_keys_repeat(mode, layout, degree - 1, Int(degree == 0))
     if not mode.has_black_key_above(below, layout) { fail :no_black_key_below(degree) }
   }
 
-  cycle = mode.key_cycle(layout, Set.of(flats))
+  cycle = mode.key_cycle(layout, flats)
+  proof cycle_fills_a_period(mode, layout, flats, cycle)
   heights = cycle.map(note => Int(mode.wide_pitch(note)))
   var notes = List<Note>(), pitches = List<Int>()
   for key in 0..key_count {
+    invariant notes.size == key and pitches.size == key
+    invariant every done in 0..key {
+      is_note_at(mode, flats, key_place(mode, layout, root_period, done - root), notes[done])
+    }
+
+    invariant every done in 0..key {
+      pitches[done] == pitch_at(mode, flats, key_place(mode, layout, root_period, done - root))
+    }
+
+    invariant every done in 0..key {
+      pitches[done]
+        == (root_period + (done - root).floor_div(cycle.size)) * mode.scale.stack.period
+          + heights[(done - root).floor_mod(cycle.size)]
+    }
+
+    proof key_from_cycle(mode, layout, flats, cycle, root_period, key - root)
     periods = i128(root_period) + (key - root).floor_div(cycle.size)
     within = (key - root).floor_mod(cycle.size)
     pitch =
@@ -83,6 +159,21 @@ pub fn Keyboard.new(
     degree = Int(periods * mode.scale.size + cycle[within].degree)
     notes.push(Note { ..cycle[within], degree })
     pitches.push(pitch)
+  }
+
+  prove every key in 0..key_count { pitches[key] == pitch_of(mode, notes[key]) }
+  prove every high in 0..key_count {
+    every low in 0..high { pitches[low] < pitches[high] }
+  } by {
+    keys_rise(mode, layout, flats, root_period, low - root, high - root)
+  }
+
+  prove every degree: Int {
+    if pitches[0] <= pitch_of_degree(mode, degree) <= pitches[key_count - 1] {
+      notes.has(Note { degree })
+    }
+  } by {
+    degree_has_a_key(mode, layout, flats, root_period, root, notes, key_count - 1, degree)
   }
 
   Keyboard {
@@ -98,13 +189,25 @@ pub fn Keyboard.new(
 
 pub fn Keyboard.keys_per_period(self) -> Int { @heights.size }
 
-pub fn Keyboard.note(self, key: Int) -> Note fails NoSuchKey { @notes[midi_key(key)] }
+pub fn Keyboard.note(self, key: Int) -> Note fails NoSuchKey {
+  claim succeeds == (0 <= key <= 127)
+  claim if succeeds { result == @notes[key] }
+
+  @notes[midi_key(key)]
+}
 
 // Returns how many divisions a key is above the root in period 0.
-pub fn Keyboard.pitch(self, key: Int) -> Int fails NoSuchKey { @pitches[midi_key(key)] }
+pub fn Keyboard.pitch(self, key: Int) -> Int fails NoSuchKey {
+  claim succeeds == (0 <= key <= 127)
+  claim if succeeds { result == pitch_of(@mode, @note(key)) }
+
+  @pitches[midi_key(key)]
+}
 
 // Returns a key's frequency in Hz.
 pub fn Keyboard.frequency(self, key: Int) -> F64 fails NoSuchKey {
+  claim succeeds == (0 <= key <= 127)
+
   // Two pitches may be further apart than an Int holds, and each may be too large for an F64 to
   // hold exactly.
   rise = i128(@pitch(key)) - @pitches[@reference_key]
@@ -112,12 +215,24 @@ pub fn Keyboard.frequency(self, key: Int) -> F64 fails NoSuchKey {
 }
 
 // Returns the notes of one period's keys, from the root up. The last may be the next root's flat.
-fn Mode.key_cycle(self, layout: Layout, flats: Set<Int>) -> List<Note> {
+fn Mode.key_cycle(self, layout: Layout, flats: [Int]) -> List<Note> {
+  claim is_cycle(self, layout, flats, result)
+
+  listed = Set.of(flats)
   var cycle = List<Note>()
   for degree in 0..@scale.size {
+    invariant degree <= cycle.size <= 2 * degree
+    invariant key_place(self, layout, 0, cycle.size) == Place { degree, is_black: false }
+    invariant every i in 0..cycle.size {
+      is_note_at(self, flats, key_place(self, layout, 0, i), cycle[i])
+        and 0 <= key_place(self, layout, 0, i).degree < degree
+    }
+
+    proof next_place(self, layout, 0, cycle.size)
+    proof next_place(self, layout, 0, cycle.size + 1)
     cycle.push(Note { degree })
     if not @has_black_key_above(degree, layout) { continue }
-    if flats.has((degree + 1) % @scale.size) {
+    if listed.has((degree + 1) % @scale.size) {
       cycle.push(Note { degree: degree + 1, accidental: :flat })
     } else {
       cycle.push(Note { degree, accidental: :sharp })
@@ -129,7 +244,10 @@ fn Mode.key_cycle(self, layout: Layout, flats: Set<Int>) -> List<Note> {
 
 fn Mode.has_black_key_above(self, degree: Int, layout: Layout) -> Bool {
   require 0 <= degree < @scale.size
+  claim result == has_black_key(self, layout, degree)
 
+  proof first_period(self, degree)
+  proof first_period(self, degree + 1)
   layout == :black_keys and @height(degree + 1) - @height(degree) == @scale.large_step
 }
 

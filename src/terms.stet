@@ -193,3 +193,62 @@ pub spec fn column_number(letters: [u8]) -> Int {
   last = letters.last() else return 0
   26 * column_number(letters[..letters.size - 1]) + last - 'A' + 1
 }
+
+// Where a key lies in a mode: on a degree, or if it's black, inside the step that rises from it.
+pub spec data Place { degree: Int, is_black: Bool }
+
+pub spec fn has_black_key(mode: Mode, layout: Layout, degree: Int) -> Bool {
+  layout == :black_keys
+    and pitch_of_degree(mode, degree + 1) - pitch_of_degree(mode, degree) == mode.scale.large_step
+}
+
+// Walks from the root of a period by this many keys, one at a time. A negative number goes down.
+pub spec fn key_place(mode: Mode, layout: Layout, period: Int, keys: Int) -> Place {
+  decreases magnitude(keys)
+  claim if result.is_black { has_black_key(mode, layout, result.degree) }
+
+  if keys == 0 {
+    return Place { degree: period * mode.scale.size, is_black: false }
+  }
+
+  if keys > 0 {
+    below = key_place(mode, layout, period, keys - 1)
+    is_black = not below.is_black and has_black_key(mode, layout, below.degree)
+    Place { degree: if is_black { below.degree } else { below.degree + 1 }, is_black }
+  } else {
+    above = key_place(mode, layout, period, keys + 1)
+    degree = if above.is_black { above.degree } else { above.degree - 1 }
+    Place { degree, is_black: not above.is_black and has_black_key(mode, layout, degree) }
+  }
+}
+
+pub spec fn plays_flat(mode: Mode, flats: [Int], place: Place) -> Bool {
+  place.is_black and flats.has((place.degree + 1).floor_mod(mode.scale.size))
+}
+
+// A black key plays the flat of the degree above if that's listed, or else the sharp of the one
+// below.
+pub spec fn is_note_at(mode: Mode, flats: [Int], place: Place, note: Note) -> Bool {
+  note.offset == 0
+    and if plays_flat(mode, flats, place) {
+      note.degree == place.degree + 1 and note.accidental == :flat
+    } else {
+      note.degree == place.degree and sharps_in(note.accidental) == Int(place.is_black)
+    }
+}
+
+// The pitch of that note, even if it's too high or too low to be a Note.
+pub spec fn pitch_at(mode: Mode, flats: [Int], place: Place) -> Int {
+  chroma = mode.scale.large_step - mode.scale.small_step
+  if plays_flat(mode, flats, place) {
+    pitch_of_degree(mode, place.degree + 1) - chroma
+  } else {
+    pitch_of_degree(mode, place.degree) + if place.is_black { chroma } else { 0 }
+  }
+}
+
+pub spec fn can_be_flat(mode: Mode, layout: Layout, degree: Int) -> Bool {
+  0 <= degree < mode.scale.size and has_black_key(mode, layout, degree - 1)
+}
+
+pub spec fn fits_in_int(number: Int) -> Bool { Int.min_value() <= number <= Int.max_value() }
