@@ -252,3 +252,20 @@ pub spec fn can_be_flat(mode: Mode, layout: Layout, degree: Int) -> Bool {
 }
 
 pub spec fn fits_in_int(number: Int) -> Bool { Int.min_value() <= number <= Int.max_value() }
+
+pub spec fn is_within_ends(keyboard: Keyboard, pitch: Int) -> Bool {
+  keyboard.pitches[0] <= pitch <= keyboard.pitches[127]
+}
+
+pub spec fn can_play(keyboard: Keyboard, pitch: Int, choice: KeyChoice) -> Bool {
+  if choice == :exact { keyboard.pitches.has(pitch) } else { is_within_ends(keyboard, pitch) }
+}
+
+// No key is nearer to the pitch, and no lower key is as near.
+pub spec fn is_nearest_key(keyboard: Keyboard, pitch: Int, key: Int) -> Bool {
+  0 <= key <= 127
+    and (every other in keyboard.pitches { is_as_near(pitch, keyboard.pitches[key], other) })
+    and every lower in 0..key {
+      not is_as_near(pitch, keyboard.pitches[lower], keyboard.pitches[key])
+    }
+}
