@@ -217,3 +217,34 @@ proof fn degree_has_a_key(
     degree_has_a_key(mode, layout, flats, period, root_key, notes, last - 1, degree)
   }
 }
+
+// How far the rounded cents of a height are from the exact ones, in millionths times the divisions.
+spec fn rounding_of(stack: Stack, height: Int) -> Int {
+  millionths_in(stack, height) * stack.divisions - height * 1200 * 1_000_000
+}
+
+// A key has the rounding of its own line, and that of the period once for each period on the way.
+proof fn scala_height_is_rounded(keyboard: Keyboard, key: MidiKey) {
+  spec stack = keyboard.mode.scale.stack
+  spec keys = key - keyboard.root_key
+  spec size = keyboard.heights.size
+  claim scala_height(scala_degrees(keyboard), keyboard.root_key, key) * stack.divisions
+      - (keyboard.pitches[key] - keyboard.pitches[keyboard.root_key]) * 1200 * 1_000_000
+    == keys.floor_div(size) * rounding_of(stack, stack.period)
+      + rounding_of(stack, keyboard.heights[keys.floor_mod(size)])
+
+  prove millionths_in(stack, 0) == 0
+  prove scala_height(scala_degrees(keyboard), keyboard.root_key, key)
+    == keys.floor_div(size) * millionths_in(stack, stack.period)
+      + millionths_in(stack, keyboard.heights[keys.floor_mod(size)])
+}
+
+// A period has at least two keys, so two keys are at most 64 periods apart.
+proof fn rounding_adds_up(stack: Stack, size: Int, keys: Int, other: Int) {
+  require size >= 2, magnitude(keys - other) <= 127
+
+  spec periods = keys.floor_div(size) - other.floor_div(size)
+  claim magnitude(periods * rounding_of(stack, stack.period)) <= 32 * stack.divisions
+
+  prove magnitude(periods) <= 64
+}
