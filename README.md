@@ -1,5 +1,5 @@
 # scales
-A Stet package that stacks one interval around an octave, and finds the sizes at which the notes have just two kinds of step. It gives their family tree, step patterns, modes and note names, and carries melodies between them. Every pitch is a whole number of equal divisions of the octave.
+A Stet package that stacks one interval around an octave, and finds the sizes at which the notes have just two kinds of step. It gives their family tree, step patterns, modes and note names, and carries melodies between them. It lays a mode on a MIDI keyboard, and writes the tuning for a synthesizer. Every pitch is a whole number of equal divisions of the octave.
 
 Add it to a program with `stet add DIR music/scales`, where DIR is this folder.
 
@@ -26,6 +26,35 @@ fn main() {
 
 demo/main.stet is a longer program to start from.
 
+## From an interval to a synthesizer
+This lays the major scale of 31 divisions on a piano's keys, with E flat and B flat in place of two sharps, and writes the tuning in Scala's formats.
+
+```stet
+import music/scales { Keyboard, Notation, Stack }
+
+fn main() {
+  major = Stack(divisions: 31, interval: 18).scale(7).modes()[1]
+  keyboard = Keyboard(major, :black_keys, flats: [2, 6])
+
+  names = Notation.lettered(major, root: "C")
+  Console.print(names.write(keyboard.note(63)))  // Eb4
+  Console.print(keyboard.frequency(60).to_fixed(3))  // 263.092
+
+  chord = "C4 Eb4 G4".words().map(word => names.read(word))
+  Console.print("{keyboard.play(chord, from: major)}")  // [60, 63, 67]
+
+  Console.print(keyboard.scl())
+  Console.print(keyboard.kbm())
+}
+```
+
+Save the first text as a .scl file and the second as a .kbm file, and load both into the synthesizer. With a `/` for the end of each line, they are:
+
+```text
+5L 2s in 31 divisions/12/77.419355/193.548387/309.677419/387.096774/503.225806/580.645161/696.774194/774.193548/890.322581/1006.451613/1083.870968/1200.000000/
+12/0/127/60/69/440.000000/12/0/1/2/3/4/5/6/7/8/9/10/11/
+```
+
 ## The calls
 | Call | What it gives |
 |-|-|
@@ -45,6 +74,11 @@ demo/main.stet is a longer program to start from.
 | `notation.write(note)`, `notation.read(text)` | A Note as text, and back. |
 | `mode.translate(melody, to, prefer)` | The same pitches, spelled in another mode. |
 | `mode.fit(melody, to)` | Each note moved to the nearest that the other mode has. |
+| `Keyboard(mode, layout, flats, root_key, root_period, reference_key, reference_frequency)` | The mode on MIDI keys 0 to 127. The layout is `:plain` or `:black_keys`. Unless they're given, it's plain with no flats, key 60 plays the root in period 4, and key 69 sounds at 440 Hz. |
+| `keyboard.note(key)`, `keyboard.pitch(key)`, `keyboard.frequency(key)` | What a key plays. |
+| `keyboard.keys_per_period()` | How many keys lead from one root to the next, which may be more than 128. |
+| `keyboard.play(melody, from, choice)` | The key with each note's pitch, for a melody in the mode `from`. A note that has none fails with its position, as in `between_keys(1)` or `beyond_ends(1)`. With `:nearest`, a note between two keys takes the nearer. |
+| `keyboard.scl()`, `keyboard.kbm()` | Its scale and its mapping, as texts in Scala's formats. |
 
 A Note is a degree, an accidental and an offset. Degree 0 is the root, and degrees run on through the periods as a keyboard's keys do. A sharp adds the large step less the small one. An offset counts single divisions. In text, the period's number comes before the offset, as in `C4`, `Bb-1` and `F#3+2`.
 
@@ -54,7 +88,7 @@ A name with no sign is always one of the mode's own notes, so in a minor mode th
 
 A Note has a pitch in any mode. So to turn a major tune minor, or to hear it in 19 divisions, give the same Notes to that mode's `pitch`. `translate` and `fit` put the two roots at the same pitch, and need modes that divide the octave alike.
 
-A period or a pitch may be any size that an Int holds. Finding a scale doesn't list its notes, so it's quick at any size. Its notes, modes and names take memory for each note. Using a mode as a key, or comparing it with an equal one, takes time for each note too, so in a very large scale, use its `root()` instead.
+A period or a pitch may be any size that an Int holds. Finding a scale doesn't list its notes, so it's quick at any size. Its notes, modes, names and keyboards take memory for each note. Using a mode as a key, or comparing it with an equal one, takes time for each note too, so in a very large scale, use its `root()` instead.
 
 ## What's proved
 - The steps of every mode add up exactly to the period, each is the scale's large or small step, and `pattern` gives each its letter.
@@ -70,14 +104,20 @@ A period or a pitch may be any size that an Int holds. Finding a scale doesn't l
 - Between modes of one size, a translated note has the simplest spelling that its own degree or the two next to its pitch can give, and a tie goes toward its own degree. Between other modes, it's spelled as its bare pitch is.
 - Between two modes of one scale that `is_even` accepts, a note with no accidental or offset comes out with no offset, and with one sharp or flat at most. Translating any note into its own mode never makes its offset larger.
 - No degree is nearer to a pitch than the one that `nearest` or `fit` chooses, and a tie goes down.
+- Every key of a keyboard has the note that its layout and flats call for, counting from the root key, and has that note's pitch. A keyboard or a key is refused exactly when NOTES.md says so.
+- Each key's pitch is higher than the one before, and every note of the mode between the keyboard's ends has a key.
+- A melody's keys have exactly its pitches, and any key's note leads back to that key. With `:nearest`, no key is nearer than the one that's chosen, and a tie goes down. A melody is refused exactly when the divisions differ or a note has no key, and the failure gives the first such note and the true reason.
+- The Scala texts have just the lines that NOTES.md lists, and each key's cents are rounded from the exact value, with a half going up. By those cents, every key's interval from the reference key is right to 33 millionths of a cent. The frequencies that a synthesizer gets from that are only tested.
 - No call panics, so no sum overflows and no index is out of range.
 
-The proofs stop at memory and time. Listing the notes, modes or names of a scale that's too large for memory stops the program, and so can asking for a family or children with that many members. src/terms.stet says what the claims mean by a note, a step and a spelling. No rule is left to a check at run time.
+The proofs stop at memory and time. Listing the notes, modes or names of a scale that's too large for memory, or laying it on a keyboard, stops the program, and so can asking for a family or children with that many members. src/terms.stet says what the claims mean by a note, a step, a spelling and a key. No rule is left to a check at run time.
 
 ## What's only tested
 The tests compare every size of every small stack with a plain model, and try generated stacks, the ends of Int's range and a scale of 196,418 notes. They alone cover:
 - That `is_even` is true just when no interval comes in three sizes.
-- Cents and frequencies.
-- Which failure is given for a refused stack, name, text or melody, and the words of every message.
+- `stack.cents` and all frequencies, including that the reference key sounds exactly at its own.
+- That a synthesizer which loads both texts is within a thousandth of a cent of the keyboard's frequencies. The tests use a small one of their own, and no real one has been tried.
+- The name, such as `5L 2s`, in a scale's description, and the six decimals of the reference frequency.
+- Which failure is given for a refused stack, name, text, keyboard, translation or fit, and the words of every message.
 - Which text `read` accepts beyond what `write` gives, such as `C04+0`.
-- That `prefer` is sharps, and the root's letter is A, unless they're given.
+- That `prefer` is sharps, and the root's letter is A, unless they're given, and the defaults of `Keyboard` and `play`.
