@@ -68,8 +68,6 @@ proof fn walks_agree(mode: Mode, layout: Layout, period: Int, start: Int, reache
   if keys != 0 {
     lower = if keys > 0 { keys - 1 } else { keys }
     walks_agree(mode, layout, period, start, reached, if keys > 0 { keys - 1 } else { keys + 1 })
-    next_place(mode, layout, period, start + lower)
-    next_place(mode, layout, 0, lower)
     black_keys_repeat(mode, layout, key_place(mode, layout, 0, lower).degree, reached)
   }
 }
@@ -117,9 +115,7 @@ proof fn keys_rise(mode: Mode, layout: Layout, flats: [Int], period: Int, low: I
     < pitch_at(mode, flats, key_place(mode, layout, period, high))
 
   if low + 1 < high { keys_rise(mode, layout, flats, period, low + 1, high) }
-  next_place(mode, layout, period, low)
   key_is_in_its_step(mode, layout, flats, key_place(mode, layout, period, low))
-  key_is_in_its_step(mode, layout, flats, key_place(mode, layout, period, low + 1))
 }
 
 proof fn cycle_fills_a_period(mode: Mode, layout: Layout, flats: [Int], cycle: [Note]) {
@@ -133,7 +129,6 @@ proof fn cycle_fills_a_period(mode: Mode, layout: Layout, flats: [Int], cycle: [
     keys_rise(mode, layout, flats, 0, i, cycle.size)
   }
 
-  first_period(mode, 0)
   first_period(mode, mode.scale.size)
 }
 
@@ -145,8 +140,6 @@ proof fn place_fits(mode: Mode, degree: Int, pitch: Int) {
 
   (periods, within) = (degree.floor_div(mode.scale.size), degree.floor_mod(mode.scale.size))
   first_period(mode, within)
-  first_period(mode, within + 1)
-  degrees_repeat(mode, within, periods)
   degrees_repeat(mode, within + 1, periods)
   degree_fits(mode, periods, within, pitch - periods * mode.scale.stack.period)
 }
@@ -201,19 +194,13 @@ proof fn degree_has_a_key(
 
   place = key_place(mode, layout, period, last - root_key)
   key_is_in_its_step(mode, layout, flats, place)
-  prove pitch_of(mode, notes[last]) == pitch_at(mode, flats, place)
   if degree > place.degree {
     degrees_rise(mode, place.degree + 1, degree)
-  } else if degree == place.degree and not place.is_black {
-    prove notes[last] == Note { degree }
-  } else {
+  } else if degree < place.degree or place.is_black {
+    // It isn't the last key's note, so it's no higher than the key before.
     degrees_rise(mode, degree, place.degree)
-    prove last > 0
     below = key_place(mode, layout, period, last - 1 - root_key)
-    next_place(mode, layout, period, last - 1 - root_key)
-    key_is_in_its_step(mode, layout, flats, below)
     degrees_rise(mode, degree, below.degree)
-    prove pitch_of(mode, notes[last - 1]) == pitch_at(mode, flats, below)
     degree_has_a_key(mode, layout, flats, period, root_key, notes, last - 1, degree)
   }
 }
@@ -232,11 +219,6 @@ proof fn scala_height_is_rounded(keyboard: Keyboard, key: MidiKey) {
       - (keyboard.pitches[key] - keyboard.pitches[keyboard.root_key]) * 1200 * 1_000_000
     == keys.floor_div(size) * rounding_of(stack, stack.period)
       + rounding_of(stack, keyboard.heights[keys.floor_mod(size)])
-
-  prove millionths_in(stack, 0) == 0
-  prove scala_height(scala_degrees(keyboard), keyboard.root_key, key)
-    == keys.floor_div(size) * millionths_in(stack, stack.period)
-      + millionths_in(stack, keyboard.heights[keys.floor_mod(size)])
 }
 
 // A period has at least two keys, so two keys are at most 64 periods apart.

@@ -221,7 +221,6 @@ fn Mode.key_cycle(self, layout: Layout, flats: [Int]) -> List<Note> {
   listed = Set.of(flats)
   var cycle = List<Note>()
   for degree in 0..@scale.size {
-    invariant degree <= cycle.size <= 2 * degree
     invariant key_place(self, layout, 0, cycle.size) == Place { degree, is_black: false }
     invariant every i in 0..cycle.size {
       is_note_at(self, flats, key_place(self, layout, 0, i), cycle[i])
@@ -229,7 +228,6 @@ fn Mode.key_cycle(self, layout: Layout, flats: [Int]) -> List<Note> {
     }
 
     proof next_place(self, layout, 0, cycle.size)
-    proof next_place(self, layout, 0, cycle.size + 1)
     cycle.push(Note { degree })
     if not @has_black_key_above(degree, layout) { continue }
     if listed.has((degree + 1) % @scale.size) {
@@ -247,7 +245,6 @@ fn Mode.has_black_key_above(self, degree: Int, layout: Layout) -> Bool {
   claim result == has_black_key(self, layout, degree)
 
   proof first_period(self, degree)
-  proof first_period(self, degree + 1)
   layout == :black_keys and @height(degree + 1) - @height(degree) == @scale.large_step
 }
 
