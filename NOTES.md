@@ -1,7 +1,7 @@
 # Notes
 
 ## Open questions
-None.
+1. Should there be a way to translate a note that falls between two of the other mode's divisions? The owner asked for `translate` to take any two modes. But `D4` of 12 divisions is pitch 129 1/6 of 31, and an offset counts whole divisions, so every spelling would change its sound and break rule 6. For now such a melody is refused, which from 12 to 19, 31 or 53 is any tune that isn't all octaves of the root. `fit` and the nearest keys do take it. Rounding to the nearest division could be a choice that the caller makes, as `:nearest` is in `play`, if rule 6 allowed for it.
 
 ## Rules that must always hold
 1. A scale's steps add up exactly to the period.
@@ -16,6 +16,7 @@ None.
 10. Each key of a keyboard is higher than the one before, and every note of the mode between the keyboard's ends has a key.
 11. Unless the nearest keys are asked for, a melody's keys have exactly its pitches, and any key's note leads back to that key.
 12. A synthesizer that loads both Scala texts tunes every audible key within a thousandth of a cent of the keyboard's frequency for it.
+13. No note of the other mode is nearer in cents than the one that fitting chooses, and no key is nearer than the one that's given as the nearest, however large the divisions are.
 
 ## Other rules
 - An interval that's negative or wider than the period is folded into it. One that's a whole number of periods is refused.
@@ -25,8 +26,10 @@ None.
 - A mode is brighter if its pitches add up to more. Of two that tie, which only an uneven scale has, the one on the lower root comes first.
 - A pitch is spelled from the degree just below it with up to two sharps, or the one just above with up to two flats. The smallest offset wins, then the fewest accidentals, and then `prefer`, which is sharps unless it's given.
 - Between modes of one size, `translate` also tries the note's own degree, with no sign or up to two sharps or flats. The smallest offset wins, then the fewest accidentals, and then the degree nearest to the note's own, so `prefer` is ignored. No other degree that isn't next to a pitch is ever used.
-- `translate` and `fit` refuse any two modes whose divisions differ, even from 12 to 24, where every pitch could be kept.
-- `fit` moves each pitch to the nearest note of the other mode, where `translate` keeps it.
+- Translating, fitting and playing carry a note by its exact size in cents above the root in period 0, with the two roots at the same pitch. The divisions and the periods may differ. An offset counts the divisions of the mode that it's written in.
+- `translate` and `fit` refuse a melody as too high or too low if a note is outside Int's range in either mode's divisions, even by part of a division.
+- Otherwise `translate` refuses a melody with `DifferentDivisions` just when one of its notes falls between two of the other mode's divisions. An empty melody is never refused.
+- `fit` moves each pitch to the other mode's note that's nearest in cents, where `translate` keeps it.
 - `nearest` and `fit` go down on a tie. Within a step of either end of Int, they may choose a degree whose pitch doesn't fit, and `pitch` then refuses it.
 - A frequency that's too high for an F64, some thousand octaves up, is infinity, and one that's too low is 0.
 - A period's number changes at the mode's root, and pitch 0 is the root in period 0. Text without that number is refused.
@@ -40,8 +43,8 @@ None.
 - The reference key sounds exactly at the reference frequency, and every other key is tuned from it by the difference in their pitches.
 - A keyboard is refused for the first of these that it has: a root key or a reference key outside 0 to 127, a reference frequency that isn't from 1 to 100,000 Hz, a listed degree that's out of range or has no black key just below it, or a key whose pitch doesn't fit in an Int. Asking about a key outside 0 to 127 is refused too.
 - A keyboard is never refused for its keys' frequencies. They may be infinity or 0, and two keys that are too close for an F64 have the same one.
-- A melody is played with the two roots at the same pitch, and is refused if the divisions differ, even if it's empty. Otherwise the failure names the first note that has no key.
-- A note that's lower than key 0 or higher than key 127 is beyond the ends, however near it is, and so is one whose pitch doesn't fit in an Int. It's refused even if the nearest keys are asked for. A note that's midway between two keys then takes the lower.
+- A melody that can't be played is refused for the first note that has no key. A note that falls between two of the keyboard's divisions is between two keys, unless it's beyond the ends.
+- A note that's lower than key 0 or higher than key 127 is beyond the ends, however near it is in cents, and so is one whose pitch doesn't fit in an Int in its own mode's divisions. It's refused even if the nearest keys are asked for. A note that's midway between two keys then takes the lower.
 - The Scala texts have no comments, and each line ends with a newline. With N keys to a period, the scale has a description such as `5L 2s in 31 divisions`, N, and the cents of each key after the root, up to the period itself. It covers a whole period even if the keyboard is shorter.
 - Cents there have six decimals, rounded from the exact value, with a half going up.
 - The mapping has N, 0, 127, the root key, the reference key, its frequency with six decimals, N, and the numbers from 0 to N-1.
