@@ -14,6 +14,7 @@ part src/family
 part src/modes
 part src/spelling
 part src/notation
+part src/carrying
 part src/melodies
 part src/keyboard
 part src/playing

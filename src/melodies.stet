@@ -74,18 +74,22 @@ pub fn Mode.translate(self, melody: [Note], to: Mode, prefer: Prefer = :sharps) 
   }
 }
 
-// Moves each note of a melody to the nearest degree of another mode, for an instrument that has no
-// other keys.
-pub fn Mode.fit(self, melody: [Note], to: Mode) -> List<Note>
-    fails DifferentDivisions | OutOfRange {
-  claim succeeds == can_carry(self, melody, to)
+// Moves each note of a melody to the degree of another mode that's nearest in cents, for an
+// instrument that has no other keys.
+pub fn Mode.fit(self, melody: [Note], to: Mode) -> List<Note> fails OutOfRange {
+  claim succeeds == every note in melody { is_in_range(self, note, to) }
   claim if succeeds { result.size == melody.size }
   claim if succeeds {
+    every i, note in melody {
+      is_nearest_note(to, size_of(self, note, to), divisions_of(self), result[i])
+    }
+  }
+
+  claim if succeeds and divisions_of(self) == divisions_of(to) {
     every i, note in melody { result[i] == to.nearest(@pitch(note)) }
   }
 
-  @check_divisions(to)
-  melody.map(note => to.nearest(@pitch(note)))
+  melody.map(note => to.nearest_to(@carry(note, to)))
 }
 
 // Returns the degree that's nearest to a pitch, or the lower of two that are equally near.
@@ -100,7 +104,13 @@ pub fn Mode.nearest(self, pitch: Int) -> Note {
     not is_as_near(pitch, pitch_of_degree(self, other), pitch_of(self, result))
   }
 
-  below = @degree_at_or_below(pitch)
+  @nearest_to(ExactPitch { whole: pitch })
+}
+
+fn Mode.nearest_to(self, pitch: ExactPitch) -> Note {
+  claim is_nearest_note(self, pitch.whole * pitch.parts + pitch.part, pitch.parts, result)
+
+  below = @degree_at_or_below(pitch.whole)
   prove every other: Int {
     other == below
       or pitch_of_degree(self, other) < pitch_of_degree(self, below)
@@ -113,7 +123,7 @@ pub fn Mode.nearest(self, pitch: Int) -> Note {
     }
   }
 
-  is_above_nearer = @distance(below + 1, pitch) < @distance(below, pitch)
+  is_above_nearer = pitch.is_past_midway(@degree_pitch(below), @degree_pitch(below + 1))
   Note { degree: if is_above_nearer { below + 1 } else { below } }
 }
 
@@ -142,8 +152,6 @@ fn Mode.spell_near(self, pitch: Int, own: Int) -> Note {
   proof degree_is_a_note(self, own)
   simplest([@reach(own, pitch), @reach(below, pitch), @reach(below + 1, pitch)], own)
 }
-
-fn Mode.distance(self, degree: Int, pitch: Int) -> i128 { (@degree_pitch(degree) - pitch).abs() }
 
 fn Mode.check_divisions(self, other: Mode) fails DifferentDivisions {
   (from, to) = (@scale.stack.divisions, other.scale.stack.divisions)

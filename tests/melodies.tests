@@ -111,7 +111,6 @@ test "a melody is refused if its pitches can't be kept" {
     to: 12,
   }
 
-  expect major(19, 11).fit(plain([1]), pentatonic()) fails DifferentDivisions { from: 19, to: 12 }
   expect major(12, 7).translate(plain([0, Int.max_value()]), pentatonic()) fails OutOfRange {}
   expect major(12, 7).fit(plain([0, Int.max_value()]), pentatonic()) fails OutOfRange {}
 }
@@ -119,7 +118,6 @@ test "a melody is refused if its pitches can't be kept" {
 test "divisions that differ are refused even where every pitch could be kept" {
   (from, to) = (major(12, 7), major(24, 14))
   expect from.translate(plain([1]), to) fails DifferentDivisions { from: 12, to: 24 }
-  expect from.fit(plain([1]), to) fails DifferentDivisions { from: 12, to: 24 }
 }
 
 test "a melody goes to a child without accidentals, and comes back as it was" {

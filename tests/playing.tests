@@ -1,11 +1,5 @@
-import scales { DifferentDivisions, KeyChoice, Keyboard, Layout, Notation, Note, Stack, Unplayable }
-import ./samples { major, small_modes }
-
-// Any major mode gives these names the same Notes.
-fn tune(text: Str) -> List<Note> {
-  notation = Notation.lettered(major(12, 7), root: "C")
-  text.words().map(word => notation.read(word))
-}
+import scales { DifferentDivisions, KeyChoice, Keyboard, Layout, Note, Stack, Unplayable }
+import ./samples { major, small_modes, tune }
 
 fn meantone(flats: [Int]) -> Keyboard { Keyboard(major(31, 18), :black_keys, flats) }
 

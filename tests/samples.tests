@@ -1,6 +1,6 @@
 // Scales, modes and notes that several tests use.
 
-import scales { Accidental, Mode, Note, Scale, Stack }
+import scales { Accidental, Mode, Notation, Note, Scale, Stack }
 import ./model
 
 // Each period comes as an octave, and as that many of 12 divisions, so that a test notices if one
@@ -25,6 +25,36 @@ pub fn small_modes(max_period: Int) -> List<Mode> {
 
 // The major scale, in a tuning with this fifth.
 pub fn major(divisions: Int, fifth: Int) -> Mode { Stack(divisions, fifth).scale(7).modes()[1] }
+
+// Reads a melody that's lettered from C. Any major mode gives these names the same Notes.
+pub fn tune(text: Str) -> List<Note> {
+  notation = Notation.lettered(major(12, 7), root: "C")
+  text.words().map(word => notation.read(word))
+}
+
+// A note that has this pitch in any mode.
+pub fn at_pitch(pitch: Int) -> Note { Note { degree: 0, offset: pitch } }
+
+// The major scale of 12 divisions, with each division cut into 10^17.
+pub fn finest_major() -> Mode { major(1_200_000_000_000_000_000, 700_000_000_000_000_000) }
+
+// A mode that any divisions can have, with steps of 3 and 2.
+pub fn two_notes(divisions: Int) -> Mode { Stack(divisions, 3, period: 5).scale(2).modes()[0] }
+
+// Modes of a few sizes and periods, in divisions that share all, some or none of their pitches.
+pub fn mixed_modes() -> List<Mode> {
+  stacks = [
+    Stack(5, 2),
+    Stack(12, 7),
+    Stack(12, 5, period: 19),
+    Stack(15, 2),
+    Stack(24, 7),
+    Stack(24, 5, period: 12),
+    Stack(31, 18),
+    Stack(41, 15, period: 65),
+  ]
+  stacks.flat_map(stack => stack.family(max_size: 7)).map(scale => scale.modes()[1])
+}
 
 // Modes whose sums come near the ends of Int, or have the most periods in it.
 pub fn extreme_modes() -> List<Mode> {

@@ -1,0 +1,89 @@
+// Fitting a melody to a mode in other divisions.
+
+import big { Integer }
+import scales { Mode, Notation, Note, OutOfRange }
+import ./samples { at_pitch, finest_major, major, mixed_modes, nine_in_a_twelfth, tune, two_notes }
+
+test "a note takes the degree that's nearest in cents" {
+  // C# is 77 cents above C, and Db is 116.
+  expect major(31, 18).fit(tune("C#4 Db4 E4 C#-1 Db-1"), major(12, 7)) == tune("C4 D4 E4 C-1 D-1")
+}
+
+test "a tie in cents goes down, on either side of the root" {
+  expect major(12, 7).fit(tune("F#4 F#-1"), major(24, 14)) == tune("F4 F-1")
+
+  // These are midway between E and F, which are one division apart in 12.
+  expect major(24, 14).fit(tune("E4+1 E-1+1"), major(12, 7)) == tune("E4 E-1")
+}
+
+test "an empty melody fits to an empty one" {
+  expect major(12, 7).fit([], major(each(24, 25), 14)).is_empty()
+}
+
+test "the periods may differ as well as the divisions" {
+  names = Notation.lettered(nine_in_a_twelfth())
+  melody = "A0 B0 C0 D0 A1".words().map(word => names.read(word))
+  expect nine_in_a_twelfth().fit(melody, major(12, 7)) == tune("C0 D0 E0 G0 G1")
+}
+
+test "the smallest part of a division settles what would be a tie" {
+  // The first is midway between C7 and D7, and the second between E7 and F7.
+  midways = [8_500_000_000_000_000_000, 8_850_000_000_000_000_000]
+  for (nudge, expected) in [(-1, "C7 E7"), (0, "C7 E7"), (1, "D7 F7")] {
+    melody = midways.map(pitch => at_pitch(pitch + nudge))
+    expect finest_major().fit(melody, major(12, 7)) == tune(expected)
+  }
+}
+
+test "a note that's out of range in either mode's divisions isn't fitted" {
+  expect major(12, 7).fit(tune("G7"), finest_major()) == tune("G7")
+  expect major(12, 7).fit(tune(each("A7", "C-8")), finest_major()) fails OutOfRange {}
+  expect finest_major().fit(tune(each("A7", "C-8")), major(12, 7)) fails OutOfRange {}
+}
+
+test "the range ends exactly at the highest and lowest Int" {
+  (top, bottom) = (Int.max_value(), Int.min_value())
+  (from, to) = (two_notes(top - 1), two_notes(top))
+  expect from.fit([at_pitch(top - 1)], to) == [to.nearest(top)]
+  expect major(12, 7).fit([at_pitch(bottom / 2)], major(24, 14)) == [major(24, 14).nearest(bottom)]
+
+  // Each of these is beyond an end by less than a division.
+  expect from.fit([at_pitch(-top)], to) fails OutOfRange {}
+  expect major(24, 14).fit([at_pitch(top / 3 * 2 + 1)], major(36, 21)) fails OutOfRange {}
+}
+
+test "between any two small modes, a note takes the degree that a search finds" {
+  for from in mixed_modes() {
+    for to in mixed_modes() {
+      (from_divisions, to_divisions) = (from.scale.stack.divisions, to.scale.stack.divisions)
+      reach = 3 * to.scale.size
+      degrees = List.filled_by(2 * reach + 1, i => Note { degree: i - reach })
+      for pitch in -from_divisions..=from_divisions {
+        nearest =
+          degrees.min_by(note => (to.pitch(note) * from_divisions - pitch * to_divisions).abs())
+        expect from.fit([at_pitch(pitch)], to)[0] == nearest
+      }
+    }
+  }
+}
+
+type Divisions = Int where it > 0
+
+test "in any divisions, neither neighbor is nearer" (from: Divisions, to: Divisions, pitch: Int) {
+  size = Integer.from_int(pitch).mul_int(to)
+  is_in_range = Integer.from_int(Int.min_value()).mul_int(from).compare(size) <= 0
+    and Integer.from_int(Int.max_value()).mul_int(from).compare(size) >= 0
+  if not is_in_range {
+    expect two_notes(from).fit([at_pitch(pitch)], two_notes(to)) fails OutOfRange {}
+    return
+  }
+
+  degree = two_notes(from).fit([at_pitch(pitch)], two_notes(to))[0].degree
+  distances = [degree - 1, degree, degree + 1].map(other => {
+    reached = Integer.from_int(other.floor_div(2)).mul_int(5).add_int(3 * other.floor_mod(2))
+    reached.mul_int(from).sub(size).abs()
+  })
+
+  expect distances[1].compare(distances[0]) < 0
+  expect distances[1].compare(distances[2]) <= 0
+}
