@@ -2,7 +2,7 @@
 
 part of scales
 
-// The two modes divide the octave differently, so a pitch in one means something else in the other.
+// A note falls between two of the other mode's divisions, so no spelling there sounds the same.
 pub data DifferentDivisions { from: Int, to: Int }
 
 DifferentDivisions is Shown {
@@ -14,11 +14,18 @@ DifferentDivisions is Shown {
 // Respells a melody in another mode, where it sounds the same. A pitch that the other mode lacks
 // gets an accidental or an offset. Between modes of one size, a note may also keep its own degree,
 // and a tie goes toward that degree. Otherwise it's spelled as its bare pitch is, with `prefer`.
+// The divisions may differ, but a note is never rounded to them, as it may be by `fit`.
 pub fn Mode.translate(self, melody: [Note], to: Mode, prefer: Prefer = :sharps) -> List<Note>
     fails DifferentDivisions | OutOfRange {
   claim succeeds == can_carry(self, melody, to)
   claim if succeeds { result.size == melody.size }
   claim if succeeds {
+    every i, note in melody { size_of(to, result[i], self) == size_of(self, note, to) }
+  }
+
+  claim (fails OutOfRange) == any note in melody { not is_in_range(self, note, to) }
+
+  claim if succeeds and divisions_of(self) == divisions_of(to) {
     every i, note in melody { to.pitch(result[i]) == @pitch(note) }
   }
 
@@ -26,9 +33,9 @@ pub fn Mode.translate(self, melody: [Note], to: Mode, prefer: Prefer = :sharps) 
   claim if succeeds {
     every i, note in melody {
       if @scale.size == to.scale.size {
-        is_simplest_near(to, pitch_of(self, note), note.degree, result[i])
+        is_simplest_near(to, pitch_of(to, result[i]), note.degree, result[i])
       } else {
-        result[i] == to.spell(@pitch(note), prefer)
+        result[i] == to.spell(to.pitch(result[i]), prefer)
       }
     }
   }
@@ -66,11 +73,11 @@ pub fn Mode.translate(self, melody: [Note], to: Mode, prefer: Prefer = :sharps) 
     even_modes_are_close(self, to, note.degree)
   }
 
-  @check_divisions(to)
+  @check_divisions_hold(melody, to)
   if @scale.size == to.scale.size {
-    melody.map(note => to.spell_near(@pitch(note), note.degree))
+    melody.map(note => to.spell_near(@carry(note, to).whole, note.degree))
   } else {
-    melody.map(note => to.spell(@pitch(note), prefer))
+    melody.map(note => to.spell(@carry(note, to).whole, prefer))
   }
 }
 
@@ -156,4 +163,15 @@ fn Mode.spell_near(self, pitch: Int, own: Int) -> Note {
 fn Mode.check_divisions(self, other: Mode) fails DifferentDivisions {
   (from, to) = (@scale.stack.divisions, other.scale.stack.divisions)
   if from != to { fail DifferentDivisions { from, to } }
+}
+
+// Refuses a melody that has a note between two of the other mode's divisions.
+fn Mode.check_divisions_hold(self, melody: [Note], other: Mode)
+    fails DifferentDivisions | OutOfRange {
+  (from, to) = (@scale.stack.divisions, other.scale.stack.divisions)
+  if from == to { return }
+
+  // Every note is carried first, so one that's out of range is reported wherever it comes.
+  pitches = melody.map(note => @carry(note, other))
+  if pitches.any(pitch => pitch.part > 0) { fail DifferentDivisions { from, to } }
 }

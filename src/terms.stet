@@ -157,12 +157,6 @@ pub spec fn is_inside(inner: Mode, outer: Mode) -> Bool {
     and inner.root() == outer.root()
 }
 
-// A melody can go to any mode that divides the octave alike, if its pitches fit in an Int.
-pub spec fn can_carry(from: Mode, melody: [Note], to: Mode) -> Bool {
-  from.scale.stack.divisions == to.scale.stack.divisions
-    and every note in melody { from.pitch(note) succeeds }
-}
-
 pub spec fn divisions_of(mode: Mode) -> Int { mode.scale.stack.divisions }
 
 // How far a note is above the root, in a unit that measures both modes exactly: an octave over the
@@ -178,6 +172,13 @@ pub spec fn is_in_range(from: Mode, note: Note, to: Mode) -> Bool {
     and Int.min_value() * divisions_of(from)
       <= size_of(from, note, to)
       <= Int.max_value() * divisions_of(from)
+}
+
+// Every note is in range, and is a whole number of the other mode's divisions.
+pub spec fn can_carry(from: Mode, melody: [Note], to: Mode) -> Bool {
+  every note in melody {
+    is_in_range(from, note, to) and size_of(from, note, to).floor_mod(divisions_of(from)) == 0
+  }
 }
 
 // The note is one of the mode's own. No degree is nearer to the size, which has this many units to

@@ -115,11 +115,6 @@ test "a melody is refused if its pitches can't be kept" {
   expect major(12, 7).fit(plain([0, Int.max_value()]), pentatonic()) fails OutOfRange {}
 }
 
-test "divisions that differ are refused even where every pitch could be kept" {
-  (from, to) = (major(12, 7), major(24, 14))
-  expect from.translate(plain([1]), to) fails DifferentDivisions { from: 12, to: 24 }
-}
-
 test "a melody goes to a child without accidentals, and comes back as it was" {
   melody = plain([0, 1, 1, -4, 9, 2, -1])
   for mode in small_modes(13) {

@@ -37,7 +37,7 @@ test "refused text says which part is at fault" {
 }
 
 test "a refused melody says why its pitches can't be kept" {
-  expect major(19, 11).translate([], major(12, 7)) fails e
+  expect major(19, 11).translate([Note { degree: 1 }], major(12, 7)) fails e
     and "{e}" == "a melody in 19 divisions can't keep its pitches in 12"
   expect major(12, 7).pitch(Note { degree: Int.max_value() }) fails e
     and "{e}" == "the note is too high or too low"
