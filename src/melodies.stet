@@ -73,7 +73,7 @@ pub fn Mode.translate(self, melody: [Note], to: Mode, prefer: Prefer = :sharps) 
     even_modes_are_close(self, to, note.degree)
   }
 
-  @check_divisions_hold(melody, to)
+  @check_divisions(melody, to)
   if @scale.size == to.scale.size {
     melody.map(note => to.spell_near(@carry(note, to).whole, note.degree))
   } else {
@@ -160,14 +160,8 @@ fn Mode.spell_near(self, pitch: Int, own: Int) -> Note {
   simplest([@reach(own, pitch), @reach(below, pitch), @reach(below + 1, pitch)], own)
 }
 
-fn Mode.check_divisions(self, other: Mode) fails DifferentDivisions {
-  (from, to) = (@scale.stack.divisions, other.scale.stack.divisions)
-  if from != to { fail DifferentDivisions { from, to } }
-}
-
 // Refuses a melody that has a note between two of the other mode's divisions.
-fn Mode.check_divisions_hold(self, melody: [Note], other: Mode)
-    fails DifferentDivisions | OutOfRange {
+fn Mode.check_divisions(self, melody: [Note], other: Mode) fails DifferentDivisions | OutOfRange {
   (from, to) = (@scale.stack.divisions, other.scale.stack.divisions)
   if from == to { return }
 

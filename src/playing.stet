@@ -17,36 +17,37 @@ Unplayable is Shown {
   }
 }
 
-// Returns the key for each note of a melody that's written in the mode `from`, with the two roots
-// at the same pitch. With `:nearest`, a note that's midway between two keys takes the lower.
+// Returns the key for each note of a melody that's written in the mode `from`, in any divisions,
+// with the two roots at the same pitch. With `:nearest`, a note that's midway in cents between two
+// keys takes the lower.
 pub fn Keyboard.play(self, melody: [Note], from: Mode, choice: KeyChoice = :exact) -> List<Int>
-    fails DifferentDivisions | Unplayable {
-  spec are_alike = from.scale.stack.divisions == @mode.scale.stack.divisions
-
-  claim succeeds
-    == (are_alike and every note in melody { can_play(self, pitch_of(from, note), choice) })
+    fails Unplayable {
+  claim succeeds == every note in melody { can_play(self, from, note, choice) }
   claim if succeeds { result.size == melody.size }
   claim if succeeds and choice == :exact {
-    every i, note in melody { @pitch(result[i]) == from.pitch(note) }
+    every i, note in melody {
+      @pitch(result[i]) * divisions_of(from) == from.pitch(note) * divisions_of(@mode)
+    }
   }
 
   claim if succeeds {
-    every i, note in melody { is_nearest_key(self, pitch_of(from, note), result[i]) }
+    every i, note in melody {
+      is_nearest_key(self, size_of(from, note, @mode), divisions_of(from), result[i])
+    }
   }
 
   // A refusal names the first note that has no key, and says truly why.
-  claim (fails DifferentDivisions) == not are_alike
   claim if fails Unplayable(reason) and reason is :between_keys(at) | :beyond_ends(at) {
-    melody.find_where(note => not can_play(self, pitch_of(from, note), choice)) == at
-      and (reason is :between_keys(_)) == is_within_ends(self, pitch_of(from, melody[at]))
+    melody.find_where(note => not can_play(self, from, note, choice)) == at
+      and (reason is :between_keys(_)) == is_within_ends(self, from, melody[at])
   }
 
-  from.check_divisions(@mode)
   var keys = List<Int>()
   for at, note in melody {
-    pitch = from.wide_pitch(note)
+    pitch = from.carry(note, @mode) catch OutOfRange {} { fail Unplayable.beyond_ends(at) }
     key = @nearest_key(pitch) else fail Unplayable.beyond_ends(at)
-    if choice == :exact and @pitches[key] != pitch { fail Unplayable.between_keys(at) }
+    is_exact = @pitches[key] == pitch.whole and pitch.part == 0
+    if choice == :exact and not is_exact { fail Unplayable.between_keys(at) }
     keys.push(key)
   }
 
@@ -59,15 +60,18 @@ pub proof fn notes_lead_back(keyboard: Keyboard, key: MidiKey, choice: KeyChoice
 }
 
 // Returns the lower of two keys that are equally near, and none for a pitch beyond the ends.
-fn Keyboard.nearest_key(self, pitch: i128) -> Int? {
-  claim (result is not none) == is_within_ends(self, pitch)
-  claim if result is some(key) { is_nearest_key(self, pitch, key) }
+fn Keyboard.nearest_key(self, pitch: ExactPitch) -> Int? {
+  spec size = pitch.whole * pitch.parts + pitch.part
 
-  if pitch < @pitches[0] or pitch > @pitches[key_count - 1] { return none }
-  above = @pitches.partition_point(other => other < pitch)
-  if above > 0 and pitch - @pitches[above - 1] <= @pitches[above] - pitch {
-    above - 1
+  claim (result is not none)
+    == (@pitches[0] * pitch.parts <= size <= @pitches[key_count - 1] * pitch.parts)
+  claim if result is some(key) { is_nearest_key(self, size, pitch.parts, key) }
+
+  if pitch.whole < @pitches[0] or pitch.is_above(@pitches[key_count - 1]) { return none }
+  below = @pitches.partition_point(other => other <= pitch.whole) - 1
+  if below < key_count - 1 and pitch.is_past_midway(@pitches[below], @pitches[below + 1]) {
+    below + 1
   } else {
-    above
+    below
   }
 }

@@ -282,20 +282,30 @@ pub spec fn can_be_flat(mode: Mode, layout: Layout, degree: Int) -> Bool {
 
 pub spec fn fits_in_int(number: Int) -> Bool { Int.min_value() <= number <= Int.max_value() }
 
-pub spec fn is_within_ends(keyboard: Keyboard, pitch: Int) -> Bool {
-  keyboard.pitches[0] <= pitch <= keyboard.pitches[127]
+// A note whose pitch doesn't fit in an Int is beyond the ends, however few cents it has.
+pub spec fn is_within_ends(keyboard: Keyboard, from: Mode, note: Note) -> Bool {
+  fits_in_int(pitch_of(from, note))
+    and keyboard.pitches[0] * divisions_of(from)
+      <= size_of(from, note, keyboard.mode)
+      <= keyboard.pitches[127] * divisions_of(from)
 }
 
-pub spec fn can_play(keyboard: Keyboard, pitch: Int, choice: KeyChoice) -> Bool {
-  if choice == :exact { keyboard.pitches.has(pitch) } else { is_within_ends(keyboard, pitch) }
+pub spec fn can_play(keyboard: Keyboard, from: Mode, note: Note, choice: KeyChoice) -> Bool {
+  is_within_ends(keyboard, from, note)
+    and (choice == :nearest or any pitch in keyboard.pitches {
+      pitch * divisions_of(from) == size_of(from, note, keyboard.mode)
+    })
 }
 
-// No key is nearer to the pitch, and no lower key is as near.
-pub spec fn is_nearest_key(keyboard: Keyboard, pitch: Int, key: Int) -> Bool {
+// No key is nearer to the size, which has this many units to a division, and no lower key is as
+// near.
+pub spec fn is_nearest_key(keyboard: Keyboard, size: Int, units: Int, key: Int) -> Bool {
   0 <= key <= 127
-    and (every other in keyboard.pitches { is_as_near(pitch, keyboard.pitches[key], other) })
+    and (every other in keyboard.pitches {
+      is_as_near(size, keyboard.pitches[key] * units, other * units)
+    })
     and every lower in 0..key {
-      not is_as_near(pitch, keyboard.pitches[lower], keyboard.pitches[key])
+      not is_as_near(size, keyboard.pitches[lower] * units, keyboard.pitches[key] * units)
     }
 }
 

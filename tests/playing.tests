@@ -1,4 +1,4 @@
-import scales { DifferentDivisions, KeyChoice, Keyboard, Layout, Note, Stack, Unplayable }
+import scales { KeyChoice, Keyboard, Layout, Note, Stack, Unplayable }
 import ./samples { major, small_modes, tune }
 
 fn meantone(flats: [Int]) -> Keyboard { Keyboard(major(31, 18), :black_keys, flats) }
@@ -30,14 +30,9 @@ test "the failure is about the first note that has no key" {
   expect keyboard.play(tune("D#4 G#9"), mode, :nearest) fails Unplayable.beyond_ends(1)
 }
 
-test "a melody in other divisions is refused, even an empty one" {
-  expect meantone([2, 6])
-    .play(tune(each("C4", "")), major(12, 7), each(KeyChoice.all)) fails DifferentDivisions {
-      from: 12,
-      to: 31,
-    }
-
+test "an empty melody takes no keys, in any divisions" {
   expect meantone([2, 6]).play([], major(31, 18)).is_empty()
+  expect meantone([2, 6]).play([], major(12, 7), each(KeyChoice.all)).is_empty()
 }
 
 test "a minor scale can be played on a major keyboard that has its flats" {
