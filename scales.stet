@@ -21,4 +21,4 @@ part src/playing
 part src/scala
 part src/terms
 part proofs/three_gaps, proofs/family, proofs/modes, proofs/spelling, proofs/notation
-part proofs/evenness, proofs/keyboard
+part proofs/evenness, proofs/keyboard, proofs/carrying

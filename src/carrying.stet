@@ -7,10 +7,17 @@ data ExactPitch { whole: Int, part: Int = 0, parts: Int = 1 } where 0 <= part < 
 
 // Returns the pitch in the other mode's divisions that has as many cents as the note.
 fn Mode.carry(self, note: Note, to: Mode) -> ExactPitch fails OutOfRange {
+  claim never panics
+  claim terminates
   claim succeeds == is_in_range(self, note, to)
   claim if succeeds {
     result.parts == divisions_of(self)
       and result.whole * result.parts + result.part == size_of(self, note, to)
+  }
+
+  claim if succeeds { (result.part == 0) == is_whole_in(self, note, to) }
+  claim if succeeds and divisions_of(self) == divisions_of(to) {
+    result.whole == pitch_of(self, note) and result.part == 0
   }
 
   (pitch, parts) = (@pitch(note), @scale.stack.divisions)
@@ -19,8 +26,9 @@ fn Mode.carry(self, note: Note, to: Mode) -> ExactPitch fails OutOfRange {
   if parts == to.scale.stack.divisions { return ExactPitch { whole: pitch, parts } }
 
   size = i128(pitch) * to.scale.stack.divisions
+  proof range_by_whole(size, parts)
   whole = Int.of(size.floor_div(parts)) else fail OutOfRange {}
-  exact = ExactPitch { whole, part: Int(size - i128(whole) * parts), parts }
+  exact = ExactPitch { whole, part: Int(size.floor_mod(parts)), parts }
   if exact.is_above(Int.max_value()) { fail OutOfRange {} }
   exact
 }
@@ -32,6 +40,7 @@ fn ExactPitch.is_above(self, pitch: Int) -> Bool {
 // Whether it's nearer to the higher of the two pitches around it.
 fn ExactPitch.is_past_midway(self, low: i128, high: i128) -> Bool {
   proved require -(1 << 126) <= low <= @whole < high <= 1 << 126
+  claim result == not is_as_near(@whole * @parts + @part, low * @parts, high * @parts)
 
   // The part adds less than a division, so it only matters this close to the middle.
   match (high - @whole) - (@whole - low) {

@@ -118,20 +118,10 @@ fn Mode.nearest_to(self, pitch: ExactPitch) -> Note {
   claim is_nearest_note(self, pitch.whole * pitch.parts + pitch.part, pitch.parts, result)
 
   below = @degree_at_or_below(pitch.whole)
-  prove every other: Int {
-    other == below
-      or pitch_of_degree(self, other) < pitch_of_degree(self, below)
-      or (other > below and pitch_of_degree(self, other) >= pitch_of_degree(self, below + 1))
-  } by {
-    if other <= below {
-      degrees_rise(self, other, below)
-    } else {
-      degrees_rise(self, below + 1, other)
-    }
-  }
-
   is_above_nearer = pitch.is_past_midway(@degree_pitch(below), @degree_pitch(below + 1))
-  Note { degree: if is_above_nearer { below + 1 } else { below } }
+  degree = if is_above_nearer { below + 1 } else { below }
+  proof nearer_neighbor_is_nearest(self, pitch, below, degree)
+  Note { degree }
 }
 
 // Spells a pitch from a note's own degree, or from one that's next to the pitch.

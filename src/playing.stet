@@ -44,6 +44,9 @@ pub fn Keyboard.play(self, melody: [Note], from: Mode, choice: KeyChoice = :exac
 
   var keys = List<Int>()
   for at, note in melody {
+    invariant every done in 0..at { can_play(self, from, melody[done], choice) }
+
+    proof ends_are_in_range(self, from, note)
     pitch = from.carry(note, @mode) catch OutOfRange {} { fail Unplayable.beyond_ends(at) }
     key = @nearest_key(pitch) else fail Unplayable.beyond_ends(at)
     is_exact = @pitches[key] == pitch.whole and pitch.part == 0

@@ -174,11 +174,13 @@ pub spec fn is_in_range(from: Mode, note: Note, to: Mode) -> Bool {
       <= Int.max_value() * divisions_of(from)
 }
 
-// Every note is in range, and is a whole number of the other mode's divisions.
+// The note is a whole number of the other mode's divisions.
+pub spec fn is_whole_in(from: Mode, note: Note, to: Mode) -> Bool {
+  size_of(from, note, to).floor_mod(divisions_of(from)) == 0
+}
+
 pub spec fn can_carry(from: Mode, melody: [Note], to: Mode) -> Bool {
-  every note in melody {
-    is_in_range(from, note, to) and size_of(from, note, to).floor_mod(divisions_of(from)) == 0
-  }
+  every note in melody { is_in_range(from, note, to) and is_whole_in(from, note, to) }
 }
 
 // The note is one of the mode's own. No degree is nearer to the size, which has this many units to
