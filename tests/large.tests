@@ -38,6 +38,19 @@ test "a whole large scale goes from its brightest mode to its darkest with no of
   expect translated[1..] == melody[1..].map(note => Note { ..note, accidental: :sharp })
 }
 
+test "a long melody in a large scale goes to finer divisions, and is fitted and played back" {
+  from = large_scale().mode_on(0) else panic("0 is always a note")
+  finer = Stack(divisions: 1_346_269 << 40, interval: 832_040 << 40).scale(from.scale.size)
+  to = finer.mode_on(0) else panic("0 is always a note")
+  melody = List.filled_by(50_000, i => Note { degree: 11 * i - from.scale.size })
+  expect from.translate(melody, to) == melody
+  expect to.fit(melody.map(note => Note { ..note, offset: -1 }), from) == melody
+
+  keyboard = Keyboard(from)
+  keys = List.filled_by(50_000, i => i % 128)
+  expect keyboard.play(keys.map(key => keyboard.note(key)), to) == keys
+}
+
 test "a mode is found among half a million, which gives its place by brightness" {
   scale = large_scale().stack.scale(514_229)
   modes = scale.modes()
