@@ -1,5 +1,5 @@
 # scales
-A Stet package that stacks one interval around an octave, and finds the sizes at which the notes have just two kinds of step. It gives their family tree, step patterns, modes and note names, and carries melodies between them. It lays a mode on a MIDI keyboard, and writes the tuning for a synthesizer. Every pitch is a whole number of equal divisions of the octave.
+A Stet package that stacks one interval around an octave, and finds the sizes at which the notes have just two kinds of step. It gives their family tree, step patterns, modes and note names, and carries melodies between them, even from one number of divisions to another. It lays a mode on a MIDI keyboard, and writes the tuning for a synthesizer. Every pitch is a whole number of equal divisions of the octave.
 
 Add it to a program with `stet add DIR music/scales`, where DIR is this folder.
 
@@ -55,6 +55,40 @@ Save the first text as a .scl file and the second as a .kbm file, and load both 
 12/0/127/60/69/440.000000/12/0/1/2/3/4/5/6/7/8/9/10/11/
 ```
 
+## From 12 divisions to another instrument
+A note goes over by its size in cents above the root in period 0, so pitch 7 of 12 divisions is pitch 14 of 24. This takes one tune to instruments in 24 and 31 divisions.
+
+```stet
+import music/scales { Keyboard, Mode, Notation, Note, Stack }
+
+fn major(divisions: Int, fifth: Int) -> Mode { Stack(divisions, fifth).scale(7).modes()[1] }
+
+fn written(melody: [Note], mode: Mode) -> Text {
+  names = Notation.lettered(mode, root: "C")
+  melody.map(note => names.write(note)).join(" ")
+}
+
+fn main() {
+  twelve = major(12, 7)
+  names = Notation.lettered(twelve, root: "C")
+  tune = "C4 D#4 G4 A#4".words().map(word => names.read(word))
+
+  // 24 divisions have every pitch of 12, so the tune sounds just the same.
+  quarter_tones = major(24, 14)
+  translated = twelve.translate(tune, quarter_tones)
+  Console.print(written(translated, quarter_tones))  // C4 D#4 G4 A#4
+  Console.print("{translated.map(note => quarter_tones.pitch(note))}")  // [96, 102, 110, 116]
+
+  // 31 divisions don't, so take the mode's nearest notes, or a keyboard's nearest keys.
+  meantone = major(31, 18)
+  Console.print(written(twelve.fit(tune, meantone), meantone))  // C4 E4 G4 B4
+  keyboard = Keyboard(meantone, :black_keys, flats: [2, 6])
+  Console.print("{keyboard.play(tune, from: twelve, choice: :nearest)}")  // [60, 63, 67, 70]
+}
+```
+
+`translate` never changes how a melody sounds. So it fails with `DifferentDivisions` if a note falls between two of the other mode's divisions, as all but the first of this tune's do in 31. `translate` and `fit` fail with `OutOfRange` if a note is outside Int's range of pitches in either mode's divisions, and `play` says that it's beyond the ends.
+
 ## The calls
 | Call | What it gives |
 |-|-|
@@ -72,21 +106,21 @@ Save the first text as a .scl file and the second as a .kbm file, and load both 
 | `mode.nearest(pitch)` | The nearest of the mode's own notes. |
 | `Notation.lettered(mode, root)`, `Notation(mode, names)` | Names for the degrees: letters, or your own. |
 | `notation.write(note)`, `notation.read(text)` | A Note as text, and back. |
-| `mode.translate(melody, to, prefer)` | The same pitches, spelled in another mode. |
-| `mode.fit(melody, to)` | Each note moved to the nearest that the other mode has. |
+| `mode.translate(melody, to, prefer)` | The same sounds, spelled in another mode whose divisions have them. |
+| `mode.fit(melody, to)` | Each note moved to the nearest in cents that the other mode has, in any divisions. |
 | `Keyboard(mode, layout, flats, root_key, root_period, reference_key, reference_frequency)` | The mode on MIDI keys 0 to 127. The layout is `:plain` or `:black_keys`. Unless they're given, it's plain with no flats, key 60 plays the root in period 4, and key 69 sounds at 440 Hz. |
 | `keyboard.note(key)`, `keyboard.pitch(key)`, `keyboard.frequency(key)` | What a key plays. |
 | `keyboard.keys_per_period()` | How many keys lead from one root to the next, which may be more than 128. |
-| `keyboard.play(melody, from, choice)` | The key with each note's pitch, for a melody in the mode `from`. A note that has none fails with its position, as in `between_keys(1)` or `beyond_ends(1)`. With `:nearest`, a note between two keys takes the nearer. |
+| `keyboard.play(melody, from, choice)` | The key with each note's size in cents, for a melody in the mode `from`, in any divisions. A note that has none fails with its position, as in `between_keys(1)` or `beyond_ends(1)`. With `:nearest`, a note between two keys takes the nearer. |
 | `keyboard.scl()`, `keyboard.kbm()` | Its scale and its mapping, as texts in Scala's formats. |
 
-A Note is a degree, an accidental and an offset. Degree 0 is the root, and degrees run on through the periods as a keyboard's keys do. A sharp adds the large step less the small one. An offset counts single divisions. In text, the period's number comes before the offset, as in `C4`, `Bb-1` and `F#3+2`.
+A Note is a degree, an accidental and an offset. Degree 0 is the root, and degrees run on through the periods as a keyboard's keys do. A sharp adds the large step less the small one. An offset counts single divisions of the mode that it's written in. In text, the period's number comes before the offset, as in `C4`, `Bb-1` and `F#3+2`.
 
 `spell` only uses the two degrees on either side of a pitch, and adds an offset if no accidental on those reaches it. Between modes of one size, `translate` tries each note's own degree too. So in 22 divisions, where E# lies between F and G, `E#4` comes back from its own mode as it was, though its bare pitch is spelled `F#4-1`. Fewer accidentals still win, so in 12 divisions it comes back as `F4`.
 
 A name with no sign is always one of the mode's own notes, so in a minor mode that's lettered from C, `E4` is the minor third. To see `Eb4`, translate to the major mode and write with its letters, as the demo does.
 
-A Note has a pitch in any mode. So to turn a major tune minor, or to hear it in 19 divisions, give the same Notes to that mode's `pitch`. `translate` and `fit` put the two roots at the same pitch, and need modes that divide the octave alike.
+A Note has a pitch in any mode. So to turn a major tune minor, or to hear it in 19 divisions, give the same Notes to that mode's `pitch`. `translate`, `fit` and `play` go by sound instead, with the two roots at the same pitch.
 
 A period or a pitch may be any size that an Int holds. Finding a scale doesn't list its notes, so it's quick at any size. Its notes, modes, names and keyboards take memory for each note. Using a mode as a key, or comparing it with an equal one, takes time for each note too, so in a very large scale, use its `root()` instead.
 
@@ -100,17 +134,17 @@ A period or a pitch may be any size that an Int holds. Finding a scale doesn't l
 - A pitch is spelled with sharps from the degree at or below it, or with flats from the next. No such spelling has a smaller offset, or as small a one and fewer accidentals, and `prefer` only settles a tie.
 - A note is written as its name, one of `bb b # ##` or no sign, its period and any offset. Text that's read always has the name, sign and numbers of the note that it gives.
 - A caller's names are accepted exactly when there's one for each degree, they all differ, and none is empty or has a digit or any of `# b + -`. A mode of any size can be lettered from just its own letters, which run on from the root's and wrap round.
-- A translated melody has the same pitches. It's refused exactly when the divisions differ or a pitch doesn't fit in an Int, and so is a fitted one. A note with no accidental or offset still has none in a larger scale of the same stack on the same root.
+- Each note of a translated melody has exactly as many cents as it had. Translating and fitting refuse a melody as too high or too low exactly when a note is outside Int's range in either mode's divisions. The only other refusal is in translating, exactly when a note falls between two of the other mode's divisions. A note with no accidental or offset still has none in a larger scale of the same stack on the same root.
 - Between modes of one size, a translated note has the simplest spelling that its own degree or the two next to its pitch can give, and a tie goes toward its own degree. Between other modes, it's spelled as its bare pitch is.
 - Between two modes of one scale that `is_even` accepts, a note with no accidental or offset comes out with no offset, and with one sharp or flat at most. Translating any note into its own mode never makes its offset larger.
-- No degree is nearer to a pitch than the one that `nearest` or `fit` chooses, and a tie goes down.
+- No degree is nearer in cents than the one that `nearest` or `fit` chooses, however large the divisions are, and a tie goes down.
 - Every key of a keyboard has the note that its layout and flats call for, counting from the root key, and has that note's pitch. A keyboard or a key is refused exactly when NOTES.md says so.
 - Each key's pitch is higher than the one before, and every note of the mode between the keyboard's ends has a key.
-- A melody's keys have exactly its pitches, and any key's note leads back to that key. With `:nearest`, no key is nearer than the one that's chosen, and a tie goes down. A melody is refused exactly when the divisions differ or a note has no key, and the failure gives the first such note and the true reason.
+- A melody's keys have exactly its notes' cents, and any key's note leads back to that key. With `:nearest`, no key is nearer in cents than the one that's chosen, however large the divisions are, and a tie goes down. A melody is refused exactly when a note has no key or its pitch doesn't fit in an Int, and the failure gives the first such note and the true reason.
 - The Scala texts have just the lines that NOTES.md lists, and each key's cents are rounded from the exact value, with a half going up. By those cents, every key's interval from the reference key is right to 33 millionths of a cent. The frequencies that a synthesizer gets from that are only tested.
 - No call panics, so no sum overflows and no index is out of range.
 
-The proofs stop at memory and time. Listing the notes, modes or names of a scale that's too large for memory, or laying it on a keyboard, stops the program, and so can asking for a family or children with that many members. src/terms.stet says what the claims mean by a note, a step, a spelling and a key. No rule is left to a check at run time.
+The proofs stop at memory and time. Listing the notes, modes or names of a scale that's too large for memory, or laying it on a keyboard, stops the program, and so can asking for a family or children with that many members. src/terms.stet says what the claims mean by a note, a step, a spelling, a size in cents and a key. No rule is left to a check at run time.
 
 ## What's only tested
 The tests compare every size of every small stack with a plain model, and try generated stacks, the ends of Int's range and a scale of 196,418 notes. They alone cover:
@@ -118,6 +152,6 @@ The tests compare every size of every small stack with a plain model, and try ge
 - `stack.cents` and all frequencies, including that the reference key sounds exactly at its own.
 - That a synthesizer which loads both texts is within a thousandth of a cent of the keyboard's frequencies. The tests use a small one of their own, and no real one has been tried.
 - The name, such as `5L 2s`, in a scale's description, and the six decimals of the reference frequency.
-- Which failure is given for a refused stack, name, text, keyboard, translation or fit, and the words of every message.
+- Which failure is given for a refused stack, name, text or keyboard, the numbers in a `DifferentDivisions`, and the words of every message.
 - Which text `read` accepts beyond what `write` gives, such as `C04+0`.
 - That `prefer` is sharps, and the root's letter is A, unless they're given, and the defaults of `Keyboard` and `play`.
