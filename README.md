@@ -125,26 +125,39 @@ A Note has a pitch in any mode. So to turn a major tune minor, or to hear it in 
 A period or a pitch may be any size that an Int holds. Finding a scale doesn't list its notes, so it's quick at any size. Its notes, modes, names and keyboards take memory for each note. Using a mode as a key, or comparing it with an equal one, takes time for each note too, so in a very large scale, use its `root()` instead.
 
 ## What's proved
-- The steps of every mode add up exactly to the period, each is the scale's large or small step, and `pattern` gives each its letter.
-- A size is offered exactly when its stacked notes have two kinds of step, both by `scale` and, up to the size asked for, by `family`. One with three never is, and the reason given for refusing a size is true.
-- `notes` lists just the stacked notes, and a mode's `pitches` are those notes as heard from its root. A child has every note of its parent.
-- Every scale of more than two notes has a parent, which is the largest smaller scale that `is_even` accepts. A scale's children are just those whose parent it is, each once and smallest first.
-- A scale has one mode on each note, and no mode's pitches add up to more than those of the one before it. Of two that tie, the lower root comes first.
-- Any pitch that's spelled, written and read back is the same pitch. It has no accidental or offset exactly when it's one of the mode's notes.
-- A pitch is spelled with sharps from the degree at or below it, or with flats from the next. No such spelling has a smaller offset, or as small a one and fewer accidentals, and `prefer` only settles a tie.
-- A note is written as its name, one of `bb b # ##` or no sign, its period and any offset. Text that's read always has the name, sign and numbers of the note that it gives.
-- A caller's names are accepted exactly when there's one for each degree, they all differ, and none is empty or has a digit or any of `# b + -`. A mode of any size can be lettered from just its own letters, which run on from the root's and wrap round.
-- Each note of a translated melody has exactly as many cents as it had. Translating and fitting refuse a melody as too high or too low exactly when a note is outside Int's range in either mode's divisions. The only other refusal is in translating, exactly when a note falls between two of the other mode's divisions. A note with no accidental or offset still has none in a larger scale of the same stack on the same root.
-- Between modes of one size, a translated note has the simplest spelling that its own degree or the two next to its pitch can give, and a tie goes toward its own degree. Between other modes, it's spelled as its bare pitch is.
-- Between two modes of one scale that `is_even` accepts, a note with no accidental or offset comes out with no offset, and with one sharp or flat at most. Translating any note into its own mode never makes its offset larger.
-- No degree is nearer in cents than the one that `nearest` or `fit` chooses, however large the divisions are, and a tie goes down.
-- Every key of a keyboard has the note that its layout and flats call for, counting from the root key, and has that note's pitch. A keyboard or a key is refused exactly when NOTES.md says so.
-- Each key's pitch is higher than the one before, and every note of the mode between the keyboard's ends has a key.
-- A melody's keys have exactly its notes' cents, and any key's note leads back to that key. With `:nearest`, no key is nearer in cents than the one that's chosen, however large the divisions are, and a tie goes down. A melody is refused exactly when a note has no key or its pitch doesn't fit in an Int, and the failure gives the first such note and the true reason.
-- The Scala texts have just the lines that NOTES.md lists, and each key's cents are rounded from the exact value, with a half going up. By those cents, every key's interval from the reference key is right to 33 millionths of a cent. The frequencies that a synthesizer gets from that are only tested.
-- No call panics, so no sum overflows and no index is out of range.
+**Scales and modes**
+- The steps of every mode add up exactly to the period. Each is the scale's large or small step, and `pattern` gives it the right letter.
+- A size is offered exactly when its notes have two kinds of step, so one with three never is. `family` misses none up to the size asked for, and the reason that `scale` gives for refusing one is true.
+- `notes` lists just the stacked notes, and a mode's `pitches` are those notes as heard from its root.
+- A child has every note of its parent.
+- Every scale of more than two notes has a parent, which is the largest smaller scale that `is_even` accepts. `children` lists just the scales with that parent, each once and smallest first.
+- A scale has one mode on each note, and `modes` lists them brightest first. A mode is brighter if its pitches add up to more, and of two that tie, the lower root comes first.
 
-The proofs stop at memory and time. Listing the notes, modes or names of a scale that's too large for memory, or laying it on a keyboard, stops the program, and so can asking for a family or children with that many members. src/terms.stet says what the claims mean by a note, a step, a spelling, a size in cents and a key. No rule is left to a check at run time.
+**Spelling and names**
+- Any pitch that's spelled, written and read back is the same pitch. It has no accidental or offset exactly when it's one of the mode's notes.
+- `spell` gives the simplest spelling that sharps on the degree below or flats on the degree above can give. The simplest has the smallest offset, and then the fewest accidentals. `prefer` only settles a tie.
+- A note is written as its name, one of `bb b # ##` or no sign, its period and any offset. `read` never takes a text for a note with another name, sign, period or offset.
+- Your own names are accepted exactly when there's one for each degree, they all differ, and none is empty or has a digit or any of `# b + -`.
+- `lettered` gives a mode of any size one letter for each degree, starting at the root's and wrapping round. It only refuses a root that isn't one of those letters.
+
+**Melodies.** Here and in playing, a note's cents are counted from its own mode's root in period 0, and are exact however large the divisions are.
+- Each note of a translated melody has exactly as many cents as it had.
+- No degree is nearer in cents than the one that `nearest` or `fit` chooses, and a tie goes down.
+- `translate` and `fit` refuse a melody if a note is outside Int's range in either mode's divisions. `translate` also refuses one if a note falls between two of the other mode's divisions. They refuse nothing else.
+- Between modes of one size, a translated note has the simplest spelling that its own degree or the two next to its pitch can give, and a tie goes toward its own degree. Between other modes, it's spelled as `spell` would.
+- A note with no accidental or offset gains neither in a larger scale of the same stack on the same root. In another mode of its own scale, it gains one sharp or flat at most and no offset, if `is_even` accepts the scale.
+- Translating a note into its own mode never makes its offset larger.
+
+**Keyboards**
+- Every key has the note that the layout and flats call for, counting from the root key, and has that note's pitch. A keyboard or a key is refused exactly when NOTES.md says so.
+- Each key's pitch is higher than the one before, and every note of the mode between the keyboard's ends has a key.
+- With `:exact`, a melody's keys have exactly its notes' cents. With `:nearest`, no key is nearer than the one that's chosen, and a tie goes down. Either way, a key's own note plays on that key.
+- Even with `:nearest`, `play` refuses a melody if a note is beyond the keyboard's ends by any amount, or its pitch doesn't fit in an Int. With `:exact`, it also refuses one if a note is between two keys. It refuses nothing else, and the failure gives the first such note and the true reason.
+- The Scala texts have just the lines that NOTES.md lists. Each key's cents are rounded from the exact value, with a half going up, which keeps its interval from the reference key right to 33 millionths of a cent. The frequencies that a synthesizer gets from them are only tested.
+
+No call panics, so no sum overflows and no index is out of range, and no rule is left to a check at run time. But the proofs don't cover memory or time. If a scale is too large for memory, listing its notes, modes or names, or laying it on a keyboard, stops the program. So can asking for a family or children with that many members.
+
+src/terms.stet says what the claims mean by a note, a step, a spelling, a size in cents and a key.
 
 ## What's only tested
 The tests compare every size of every small stack with a plain model, and try generated stacks, the ends of Int's range and a scale of 196,418 notes. They alone cover:
