@@ -87,3 +87,8 @@ pub fn as_note(found: model.Spelling) -> Note {
 
 // Interval 15 in 41 divisions, with a period of 65 that's near a twelfth.
 pub fn nine_in_a_twelfth() -> Mode { Stack(41, 15, period: 65).scale(9).modes()[0] }
+
+pub fn mode_with(stack: Stack, pattern: Str) -> Mode {
+  modes = stack.scale(pattern.size).modes()
+  modes.first_where(mode => mode.pattern() == pattern) else panic("there's no such mode")
+}
