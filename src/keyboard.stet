@@ -79,11 +79,12 @@ pub fn Keyboard.new(
   layout: Layout = :plain,
   flats: [Int] = [],
   root_key: Int = 60,
-  root_period: Int = 4,
+  root_period: Int? = none,
   reference_key: Int = 69,
   reference_frequency: F64 = 440.0,
 ) -> Keyboard fails BadKeyboard {
   spec given = old mode
+  spec period = root_period else given.scale.stack.default_root_period()
 
   claim succeeds
     == (0 <= root_key <= 127
@@ -91,7 +92,7 @@ pub fn Keyboard.new(
       and 1.0 <= reference_frequency <= 100_000.0
       and (every degree in flats { can_be_flat(given, layout, degree) })
       and every key in 0..=127 {
-        fits_in_int(pitch_at(given, flats, key_place(given, layout, root_period, key - root_key)))
+        fits_in_int(pitch_at(given, flats, key_place(given, layout, period, key - root_key)))
       })
 
   claim if succeeds {
@@ -103,13 +104,13 @@ pub fn Keyboard.new(
 
   claim if succeeds {
     every key in 0..=127 {
-      is_note_at(
-        given,
-        flats,
-        key_place(given, layout, root_period, key - root_key),
-        result.notes[key],
-      )
+      is_note_at(given, flats, key_place(given, layout, period, key - root_key), result.notes[key])
     }
+  }
+
+  // Unless a period is given, a tune that's written around C4 lies around the root key.
+  claim if succeeds and root_period is none {
+    is_nearest_root(given.scale.stack, 4 * divisions_of(given), result.pitches[root_key])
   }
 
   // That many keys lead from one root to the next, and the heights are theirs.
@@ -133,25 +134,31 @@ pub fn Keyboard.new(
   cycle = mode.key_cycle(layout, flats)
   proof cycle_fills_a_period(mode, layout, flats, cycle)
   heights = cycle.map(note => Int(mode.wide_pitch(note)))
+  home_period = if root_period is some(number) {
+    i128(number)
+  } else {
+    mode.scale.stack.default_root_period()
+  }
+
   var notes = List<Note>(), pitches = List<Int>()
   for key in 0..key_count {
     invariant notes.size == key and pitches.size == key
     invariant every done in 0..key {
-      is_note_at(mode, flats, key_place(mode, layout, root_period, done - root), notes[done])
+      is_note_at(mode, flats, key_place(mode, layout, home_period, done - root), notes[done])
     }
 
     invariant every done in 0..key {
-      pitches[done] == pitch_at(mode, flats, key_place(mode, layout, root_period, done - root))
+      pitches[done] == pitch_at(mode, flats, key_place(mode, layout, home_period, done - root))
     }
 
     invariant every done in 0..key {
       pitches[done]
-        == (root_period + (done - root).floor_div(cycle.size)) * mode.scale.stack.period
+        == (home_period + (done - root).floor_div(cycle.size)) * mode.scale.stack.period
           + heights[(done - root).floor_mod(cycle.size)]
     }
 
-    proof key_from_cycle(mode, layout, flats, cycle, root_period, key - root)
-    periods = i128(root_period) + (key - root).floor_div(cycle.size)
+    proof key_from_cycle(mode, layout, flats, cycle, home_period, key - root)
+    periods = home_period + (key - root).floor_div(cycle.size)
     within = (key - root).floor_mod(cycle.size)
     pitch =
       Int.of(periods * mode.scale.stack.period + heights[within]) else fail :pitch_out_of_range(key)
@@ -165,7 +172,7 @@ pub fn Keyboard.new(
   prove every high in 0..key_count {
     every low in 0..high { pitches[low] < pitches[high] }
   } by {
-    keys_rise(mode, layout, flats, root_period, low - root, high - root)
+    keys_rise(mode, layout, flats, home_period, low - root, high - root)
   }
 
   prove every degree: Int {
@@ -173,7 +180,7 @@ pub fn Keyboard.new(
       notes.has(Note { degree })
     }
   } by {
-    degree_has_a_key(mode, layout, flats, root_period, root, notes, key_count - 1, degree)
+    degree_has_a_key(mode, layout, flats, home_period, root, notes, key_count - 1, degree)
   }
 
   Keyboard {
@@ -212,6 +219,12 @@ pub fn Keyboard.frequency(self, key: Int) -> F64 fails NoSuchKey {
   // hold exactly.
   rise = i128(@pitch(key)) - @pitches[@reference_key]
   @reference_frequency * @mode.scale.stack.ratio(F64(rise))
+}
+
+fn Stack.default_root_period(self) -> i128 {
+  claim is_nearest_root(self, 4 * @divisions, result * @period)
+
+  4
 }
 
 // Returns the notes of one period's keys, from the root up. The last may be the next root's flat.

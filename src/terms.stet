@@ -278,6 +278,15 @@ pub spec fn pitch_at(mode: Mode, flats: [Int], place: Place) -> Int {
   }
 }
 
+// The pitch is the root of some period. No root is nearer to the target, and no lower one is as
+// near.
+pub spec fn is_nearest_root(stack: Stack, target: Int, pitch: Int) -> Bool {
+  pitch.floor_mod(stack.period) == 0 and every periods: Int {
+    is_as_near(target, pitch, periods * stack.period)
+      and (periods * stack.period >= pitch or not is_as_near(target, periods * stack.period, pitch))
+  }
+}
+
 pub spec fn can_be_flat(mode: Mode, layout: Layout, degree: Int) -> Bool {
   0 <= degree < mode.scale.size and has_black_key(mode, layout, degree - 1)
 }

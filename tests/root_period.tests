@@ -50,3 +50,14 @@ test "a keyboard is refused if four octaves are too high, unless a period is giv
   expect Keyboard(mode, :black_keys) fails :pitch_out_of_range(0)
   expect Keyboard(mode, :black_keys, root_period: 4).pitch(60) == 12
 }
+
+test "in any small divisions and period, the root key has the root that a search finds" {
+  root_key = each(0, 60, 127)
+  for divisions in 1..=13 {
+    for period in 3..=9 * divisions {
+      roots = List.filled_by(4 * divisions + 1, periods => periods * period)
+      keyboard = Keyboard(Stack(divisions, 1, period).scale(2).modes()[0], root_key: root_key)
+      expect keyboard.pitch(root_key) == roots.min_by(root => (root - 4 * divisions).abs())
+    }
+  }
+}
