@@ -17,6 +17,7 @@
 11. Unless the nearest keys are asked for, a melody's keys have exactly its pitches, and any key's note leads back to that key.
 12. A synthesizer that loads both Scala texts tunes every audible key within a thousandth of a cent of the keyboard's frequency for it.
 13. No note of the other mode is nearer in cents than the one that fitting chooses, and no key is nearer than the one that's given as the nearest, however large the divisions are.
+14. When no period is given, no root is nearer to four octaves above pitch 0 than the one on the root key.
 
 ## Other rules
 - An interval that's negative or wider than the period is folded into it. One that's a whole number of periods is refused.
@@ -38,7 +39,7 @@
 - A caller's names have to differ, and can't be empty or have a digit or any of `# b + -`, since they wouldn't read back.
 
 ### Keyboards
-- The root key plays the root in a given period, and the layout repeats each period, up and down. Each key plays the next degree, unless there are black keys.
+- The root key plays the root in a given period, or else the one that README.md describes, and the layout repeats each period, up and down. Each key plays the next degree, unless there are black keys.
 - With black keys, every large step has one key inside it. It plays the sharp of the degree below, or the flat of the degree above if that degree is listed. The list's order and repeats don't matter.
 - The reference key sounds exactly at the reference frequency, and every other key is tuned from it by the difference in their pitches.
 - A keyboard is refused for the first of these that it has: a root key or a reference key outside 0 to 127, a reference frequency that isn't from 1 to 100,000 Hz, a listed degree that's out of range or has no black key just below it, or a key whose pitch doesn't fit in an Int. Asking about a key outside 0 to 127 is refused too.

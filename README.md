@@ -89,6 +89,11 @@ fn main() {
 
 `translate` never changes how a melody sounds. So it fails with `DifferentDivisions` if a note falls between two of the other mode's divisions, as all but the first of this tune's do in 31. `translate` and `fit` fail with `OutOfRange` if a note is outside Int's range of pitches in either mode's divisions, and `play` says that it's beyond the ends.
 
+## Where a tune lands on a keyboard
+Unless you give `root_period`, the root key plays the root that's nearest to four octaves above pitch 0, or the lower of two that are equally near. That's period 4 if the period is an octave, and period 16 if it's a quarter of one. If some key's pitch would then be too high or too low, the keyboard is refused, and you can give a period.
+
+That root may be up to half a period from four octaves, and the reference key still sets the frequencies. So `C4` needn't be on the root key, or sound at middle C. With a period of 65 in 41 divisions, key 60 has pitch 195 where four octaves are 164, and in the mode `LsLsLsLss` of interval 15 with black keys, the nearest key to `C4` is 54.
+
 ## The calls
 | Call | What it gives |
 |-|-|
@@ -108,7 +113,7 @@ fn main() {
 | `notation.write(note)`, `notation.read(text)` | A Note as text, and back. |
 | `mode.translate(melody, to, prefer)` | The same sounds, spelled in another mode whose divisions have them. |
 | `mode.fit(melody, to)` | Each note moved to the nearest in cents that the other mode has, in any divisions. |
-| `Keyboard(mode, layout, flats, root_key, root_period, reference_key, reference_frequency)` | The mode on MIDI keys 0 to 127. The layout is `:plain` or `:black_keys`. Unless they're given, it's plain with no flats, key 60 plays the root in period 4, and key 69 sounds at 440 Hz. |
+| `Keyboard(mode, layout, flats, root_key, root_period, reference_key, reference_frequency)` | The mode on MIDI keys 0 to 127. The layout is `:plain` or `:black_keys`. Unless they're given, it's plain with no flats, key 60 plays the root that's nearest to four octaves above pitch 0, and key 69 sounds at 440 Hz. |
 | `keyboard.note(key)`, `keyboard.pitch(key)`, `keyboard.frequency(key)` | What a key plays. |
 | `keyboard.keys_per_period()` | How many keys lead from one root to the next, which may be more than 128. |
 | `keyboard.play(melody, from, choice)` | The key with each note's size in cents, for a melody in the mode `from`, in any divisions. A note that has none fails with its position, as in `between_keys(1)` or `beyond_ends(1)`. With `:nearest`, a note between two keys takes the nearer. |
@@ -150,6 +155,7 @@ A period or a pitch may be any size that an Int holds. Finding a scale doesn't l
 
 **Keyboards**
 - Every key has the note that the layout and flats call for, counting from the root key, and has that note's pitch. A keyboard or a key is refused exactly when NOTES.md says so.
+- If no period is given, no root is nearer to four octaves above pitch 0 than the one on the root key, and a tie goes down.
 - Each key's pitch is higher than the one before, and every note of the mode between the keyboard's ends has a key.
 - With `:exact`, a melody's keys have exactly its notes' cents. With `:nearest`, no key is nearer than the one that's chosen, and a tie goes down. Either way, a key's own note plays on that key.
 - Even with `:nearest`, `play` refuses a melody if a note is beyond the keyboard's ends by any amount, or its pitch doesn't fit in an Int. With `:exact`, it also refuses one if a note is between two keys. It refuses nothing else, and the failure gives the first such note and the true reason.
@@ -167,4 +173,4 @@ The tests compare every size of every small stack with a plain model, and try ge
 - The name, such as `5L 2s`, in a scale's description, and the six decimals of the reference frequency.
 - Which failure is given for a refused stack, name, text or keyboard, the numbers in a `DifferentDivisions`, and the words of every message.
 - Which text `read` accepts beyond what `write` gives, such as `C04+0`.
-- That `prefer` is sharps, and the root's letter is A, unless they're given, and the defaults of `Keyboard` and `play`.
+- That `prefer` is sharps, and the root's letter is A, unless they're given, and the defaults of `play`, and of `Keyboard` apart from the root's period.

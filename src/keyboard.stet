@@ -71,9 +71,10 @@ NoSuchKey is Shown {
   fn text(self) -> Text { "there's no key {@key}, since keys run from 0 to 127" }
 }
 
-// The root key plays the mode's root in `root_period`. A black key plays the sharp of the degree
-// below it, or the flat of the one above if that's in `flats`, which count from 0 at the root.
-// The reference key sounds at the reference frequency, in Hz.
+// The root key plays the mode's root in `root_period`, or if that isn't given, the root that's
+// nearest to four octaves above pitch 0. A black key plays the sharp of the degree below it, or the
+// flat of the one above if that's in `flats`, which count from 0 at the root. The reference key
+// sounds at the reference frequency, in Hz.
 pub fn Keyboard.new(
   take mode: Mode,
   layout: Layout = :plain,
@@ -221,10 +222,12 @@ pub fn Keyboard.frequency(self, key: Int) -> F64 fails NoSuchKey {
   @reference_frequency * @mode.scale.stack.ratio(F64(rise))
 }
 
+// The period whose root is nearest to four octaves above pitch 0, or the lower of two that tie. Its
+// number may not fit in an Int.
 fn Stack.default_root_period(self) -> i128 {
   claim is_nearest_root(self, 4 * @divisions, result * @period)
 
-  4
+  (4 * i128(@divisions) + (@period - 1) / 2) / @period
 }
 
 // Returns the notes of one period's keys, from the root up. The last may be the next root's flat.

@@ -30,7 +30,7 @@ test "the scale ends with the period, which needn't be an octave" {
   expect keyboard.kbm() == lines("9/0/127/48/48/220.000000/9/0/1/2/3/4/5/6/7/8/")
 }
 
-fn two_notes(stack: Stack) -> Text { Keyboard(stack.scale(2).modes()[0]).scl() }
+fn two_notes(stack: Stack) -> Text { Keyboard(stack.scale(2).modes()[0], root_period: 4).scl() }
 
 test "half of a millionth of a cent goes up" {
   expect two_notes(Stack(2048, 1199)) == lines("1L 1s in 2048 divisions/2/702.539063/1200.000000/")
