@@ -94,6 +94,28 @@ Unless you give `root_period`, the root key plays the root that's nearest to fou
 
 That root may be up to half a period from four octaves, and the reference key still sets the frequencies. So `C4` needn't be on the root key, or sound at middle C. With a period of 65 in 41 divisions, key 60 has pitch 195 where four octaves are 164, and in the mode `LsLsLsLss` of interval 15 with black keys, the nearest key to `C4` is 54.
 
+Letters only name a mode's degrees, which sets two more limits for a tune such as `A4 B4 C4` in A minor:
+- **The two modes' roots are at the same pitch,** whatever their letters. So minor's `A4` is major's `C4`, and on major's keyboard the tune starts on key 60.
+- **A period's number changes at the root,** and not at C. So the note just above `B4` is `C4`, and `C5` is an octave higher than that.
+
+To play it on keys 69, 71 and 72, number its notes from A, and lay minor itself on a keyboard with its root on key 69.
+
+```stet
+import music/scales { Keyboard, Notation, Stack }
+
+fn main() {
+  modes = Stack(divisions: 12, interval: 7).scale(7).modes()
+  (major, minor) = (modes[1], modes[4])
+  names = Notation.lettered(minor, root: "A")
+  tune = "A4 B4 C4".words().map(word => names.read(word))
+  Console.print("{Keyboard(major, :black_keys).play(tune, from: minor)}")  // [60, 62, 63]
+
+  keyboard = Keyboard(minor, :black_keys, root_key: 69)
+  Console.print("{keyboard.play(tune, from: minor)}")  // [69, 71, 72]
+  Console.print("{keyboard.play([names.read("C5")], from: minor)}")  // [84]
+}
+```
+
 ## The calls
 | Call | What it gives |
 |-|-|

@@ -1,5 +1,5 @@
-import scales { KeyChoice, Keyboard, Layout, Note, Stack, Unplayable }
-import ./samples { major, small_modes, tune }
+import scales { KeyChoice, Keyboard, Layout, Notation, Note, Stack, Unplayable }
+import ./samples { a_minor, major, small_modes, tune }
 
 fn meantone(flats: [Int]) -> Keyboard { Keyboard(major(31, 18), :black_keys, flats) }
 
@@ -42,6 +42,23 @@ test "a minor scale can be played on a major keyboard that has its flats" {
   melody = List.filled_by(7, i => Note { degree: 28 + i })
   expect meantone([2, 6]).play(melody, minor) fails Unplayable.between_keys(5)
   expect meantone([2, 5, 6]).play(melody, minor) == [60, 62, 63, 65, 67, 68, 70]
+}
+
+fn in_a_minor(text: Str) -> List<Note> {
+  notation = Notation.lettered(a_minor(), root: "A")
+  text.words().map(word => notation.read(word))
+}
+
+test "a tune that's lettered from A starts on the other mode's root" {
+  melody = in_a_minor("A4 B4 C4")
+  expect a_minor().translate(melody, major(12, 7)) == tune("C4 D4 Eb4")
+  expect Keyboard(major(12, 7), :black_keys).play(melody, a_minor()) == [60, 62, 63]
+}
+
+test "with minor's root on key 69, a tune is in A minor, and its periods begin at A" {
+  keyboard = Keyboard(a_minor(), :black_keys, root_key: 69)
+  expect keyboard.play(in_a_minor("A4 B4 C4"), a_minor()) == [69, 71, 72]
+  expect keyboard.play(in_a_minor("A4 B4 C5"), a_minor()) == [69, 71, 84]
 }
 
 test "on every small keyboard, a pitch takes the key that a search finds" {

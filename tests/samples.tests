@@ -26,6 +26,8 @@ pub fn small_modes(max_period: Int) -> List<Mode> {
 // The major scale, in a tuning with this fifth.
 pub fn major(divisions: Int, fifth: Int) -> Mode { Stack(divisions, fifth).scale(7).modes()[1] }
 
+pub fn a_minor() -> Mode { mode_with(Stack(12, 7), "LsLLsLL") }
+
 // Reads a melody that's lettered from C. Any major mode gives these names the same Notes.
 pub fn tune(text: Str) -> List<Note> {
   notation = Notation.lettered(major(12, 7), root: "C")
