@@ -9,6 +9,7 @@ part of scales
 // Returns every two-step scale that has up to `max_size` notes to a period, smallest first. So the
 // first is the top of the tree, and each other comes after its parent.
 pub fn Stack.family(self, max_size: Int) -> List<Scale> {
+  claim result.size <= 1_000_000
   claim every scale in result { scale.stack == self and scale.size <= max_size }
   claim every i in 1..result.size { result[i - 1].size < result[i].size }
   claim every size in 0..=max_size {
@@ -75,6 +76,7 @@ pub proof fn parent_is_the_largest_even_scale(child: Scale, other: Scale) {
 
 // Returns the scales whose parent this is, smallest first.
 pub fn Scale.children(self) -> List<Scale> {
+  claim result.size <= 1_000_000
   claim every child: Scale { result.has(child) == (child.parent() == self) }
   claim every i in 1..result.size { result[i - 1].size < result[i].size }
 

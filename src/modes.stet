@@ -4,6 +4,7 @@ part of scales
 
 // Returns the pitches of one period, rising from 0.
 pub fn Scale.notes(self) -> List<Int> {
+  claim result.size <= 1_000_000
   claim are_notes_of(self, result)
 
   (interval, period) = (@stack.interval, @stack.period)
@@ -30,6 +31,8 @@ pub type Mode {
   notes: Frozen<List<Int>>,
 } where start < notes.size, notes.size == scale.size
   claim are_notes_of(@scale, @notes)
+  // This bounds every list that's made from a mode, such as its names or its keys.
+  claim @scale.size <= 1_000_000
 
 Mode is Equal
 
@@ -40,7 +43,7 @@ Mode is Shown {
 // Returns every mode, brightest first. The higher its pitches add up to, the brighter a mode is.
 // Only an uneven scale has ties, and there the lower root comes first.
 pub fn Scale.modes(self) -> List<Mode> {
-  claim result.size == @size
+  claim result.size == @size and result.size <= 1_000_000
   claim every mode in result { mode.scale == self }
   claim every k in 0..@size {
     any mode in result { mode.root() == stacked(@stack, k) }
