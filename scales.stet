@@ -10,6 +10,7 @@ must not panic
 
 part src/stack
 part src/scale
+part src/limit
 part src/family
 part src/modes
 part src/spelling

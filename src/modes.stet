@@ -3,10 +3,11 @@
 part of scales
 
 // Returns the pitches of one period, rising from 0.
-pub fn Scale.notes(self) -> List<Int> {
-  claim result.size <= 1_000_000
-  claim are_notes_of(self, result)
+pub fn Scale.notes(self) -> List<Int> fails TooMany {
+  claim succeeds == (@size <= 1_000_000)
+  claim if succeeds { are_notes_of(self, result) }
 
+  if @size > max_list_size { fail TooMany {} }
   (interval, period) = (@stack.interval, @stack.period)
   var notes = List.filled_by(@size, k => Int(i128(k) * interval % period))
   proof notes_differ(self)
@@ -15,9 +16,15 @@ pub fn Scale.notes(self) -> List<Int> {
   notes
 }
 
-// No note of a parent is missing from its child.
+// No note of a parent is missing from its child, even if they have too many to list.
 pub proof fn child_keeps_parents_notes(child: Scale) {
   claim if child.parent() is some(parent) {
+    every pitch: Int {
+      if is_note(parent, pitch) { is_note(child, pitch) }
+    }
+  }
+
+  claim if child.parent() is some(parent) and child.size <= 1_000_000 {
     every note in parent.notes() { child.notes().has(note) }
   }
 }
@@ -42,17 +49,27 @@ Mode is Shown {
 
 // Returns every mode, brightest first. The higher its pitches add up to, the brighter a mode is.
 // Only an uneven scale has ties, and there the lower root comes first.
-pub fn Scale.modes(self) -> List<Mode> {
-  claim result.size == @size and result.size <= 1_000_000
-  claim every mode in result { mode.scale == self }
-  claim every k in 0..@size {
-    any mode in result { mode.root() == stacked(@stack, k) }
+pub fn Scale.modes(self) -> List<Mode> fails TooMany {
+  claim succeeds == (@size <= 1_000_000)
+  claim if succeeds {
+    result.size == @size and every mode in result { mode.scale == self }
   }
 
-  claim every i in 1..result.size { result[i - 1].pitches().sum() >= result[i].pitches().sum() }
-  claim every i in 1..result.size {
-    if result[i - 1].pitches().sum() == result[i].pitches().sum() {
-      result[i - 1].root() < result[i].root()
+  claim if succeeds {
+    every k in 0..@size {
+      any mode in result { mode.root() == stacked(@stack, k) }
+    }
+  }
+
+  claim if succeeds {
+    every i in 1..result.size { result[i - 1].pitches().sum() >= result[i].pitches().sum() }
+  }
+
+  claim if succeeds {
+    every i in 1..result.size {
+      if result[i - 1].pitches().sum() == result[i].pitches().sum() {
+        result[i - 1].root() < result[i].root()
+      }
     }
   }
 
@@ -80,9 +97,13 @@ pub fn Scale.modes(self) -> List<Mode> {
 }
 
 // Returns the mode whose root is one of `notes()`, in any period, or none for any other pitch.
-pub fn Scale.mode_on(self, root: Int) -> Mode? {
-  claim (result is not none) == is_note(self, root.floor_mod(@stack.period))
-  claim if result is some(mode) {
+pub fn Scale.mode_on(self, root: Int) -> Mode? fails TooMany {
+  claim succeeds == (@size <= 1_000_000)
+  claim if succeeds {
+    (result is not none) == is_note(self, root.floor_mod(@stack.period))
+  }
+
+  claim if succeeds and result is some(mode) {
     mode.scale == self and mode.root() == root.floor_mod(@stack.period)
   }
 

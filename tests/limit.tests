@@ -21,7 +21,7 @@ test "a scale at the limit lists all of its notes and modes" {
 }
 
 test "a larger scale's notes and modes are refused, even on a root that isn't a note" {
-  scale = ones().scale(1_000_001)
+  scale = ones().scale(each(1_000_001, 1 << 60))
   expect refusal(() => scale.notes()) == too_many
   expect refusal(() => scale.modes()) == too_many
   expect refusal(() => scale.mode_on(each(0, -1))) == too_many
