@@ -18,11 +18,11 @@
 12. A synthesizer that loads both Scala texts tunes every audible key within a thousandth of a cent of the keyboard's frequency for it.
 13. No note of the other mode is nearer in cents than the one that fitting chooses, and no key is nearer than the one that's given as the nearest, however large the divisions are.
 14. When no period is given, no root is nearer to four octaves above pitch 0 than the one on the root key.
+15. No list of notes, modes or scales that a stack or a scale gives has more than 1,000,000 members, and none is refused or cut short within that limit.
 
 ## Other rules
 - An interval that's negative or wider than the period is folded into it. One that's a whole number of periods is refused.
 - A size with two kinds of step is offered even if it isn't evenly structured, as 8, 9 and 10 fifths in 12 divisions aren't. `is_even` tells them apart.
-- A scale's size has no limit, so a program has to limit a size that its own users give.
 - A size whose steps are all equal isn't in the family, so a family may be empty.
 - A mode is brighter if its pitches add up to more. Of two that tie, which only an uneven scale has, the one on the lower root comes first.
 - A pitch is spelled from the degree just below it with up to two sharps, or the one just above with up to two flats. The smallest offset wins, then the fewest accidentals, and then `prefer`, which is sharps unless it's given.

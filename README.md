@@ -149,16 +149,19 @@ A name with no sign is always one of the mode's own notes, so in a minor mode th
 
 A Note has a pitch in any mode. So to turn a major tune minor, or to hear it in 19 divisions, give the same Notes to that mode's `pitch`. `translate`, `fit` and `play` go by sound instead, with the two roots at the same pitch.
 
-A period or a pitch may be any size that an Int holds. Finding a scale doesn't list its notes, so it's quick at any size. Its notes, modes, names and keyboards take memory for each note. Using a mode as a key, or comparing it with an equal one, takes time for each note too, so in a very large scale, use its `root()` instead.
+A period or a pitch may be any size that an Int holds. Finding a scale doesn't list its notes, so it's quick at any size, and so are its steps, its counts, `is_even` and `parent`.
+
+**The limit on a list is 1,000,000 members.** `notes`, `modes` and `mode_on` fail with `TooMany` for a scale with more notes than that, whatever the root. So do `family` and `children` if they would have more members, and they never cut the list short. The refusal comes at once. Within the limit, notes, modes, names and keyboards take memory for each note. Using a mode as a key, or comparing it with an equal one, takes time for each note too, so in a very large scale, use its `root()` instead.
 
 ## What's proved
 **Scales and modes**
 - The steps of every mode add up exactly to the period. Each is the scale's large or small step, and `pattern` gives it the right letter.
 - A size is offered exactly when its notes have two kinds of step, so one with three never is. `family` misses none up to the size asked for, and the reason that `scale` gives for refusing one is true.
 - `notes` lists just the stacked notes, and a mode's `pitches` are those notes as heard from its root.
-- A child has every note of its parent.
+- A child has every note of its parent, at any size.
 - Every scale of more than two notes has a parent, which is the largest smaller scale that `is_even` accepts. `children` lists just the scales with that parent, each once and smallest first.
 - A scale has one mode on each note, and `modes` lists them brightest first. A mode is brighter if its pitches add up to more, and of two that tie, the lower root comes first.
+- `notes`, `modes`, `family` and `children` never give more than 1,000,000 members, and are refused only when there would be more. `mode_on` is refused exactly when `notes` is, and no mode has more notes than that.
 
 **Spelling and names**
 - Any pitch that's spelled, written and read back is the same pitch. It has no accidental or offset exactly when it's one of the mode's notes.
@@ -183,13 +186,14 @@ A period or a pitch may be any size that an Int holds. Finding a scale doesn't l
 - Even with `:nearest`, `play` refuses a melody if a note is beyond the keyboard's ends by any amount, or its pitch doesn't fit in an Int. With `:exact`, it also refuses one if a note is between two keys. It refuses nothing else, and the failure gives the first such note and the true reason.
 - The Scala texts have just the lines that NOTES.md lists. Each key's cents are rounded from the exact value, with a half going up, which keeps its interval from the reference key right to 33 millionths of a cent. The frequencies that a synthesizer gets from them are only tested.
 
-No call panics, so no sum overflows and no index is out of range, and no rule is left to a check at run time. But the proofs don't cover memory or time. If a scale is too large for memory, listing its notes, modes or names, or laying it on a keyboard, stops the program. So can asking for a family or children with that many members.
+No call panics, so no sum overflows and no index is out of range, and no rule is left to a check at run time. But the proofs don't cover memory or time.
 
 src/terms.stet says what the claims mean by a note, a step, a spelling, a size in cents and a key.
 
 ## What's only tested
-The tests compare every size of every small stack with a plain model, and try generated stacks, the ends of Int's range and a scale of 196,418 notes. They alone cover:
+The tests compare every size of every small stack with a plain model, and try generated stacks, the ends of Int's range, a scale of 196,418 notes and lists at the limit. They alone cover:
 - That `is_even` is true just when no interval comes in three sizes.
+- That a refusal as too many comes at once.
 - `stack.cents` and all frequencies, including that the reference key sounds exactly at its own.
 - That a synthesizer which loads both texts is within a thousandth of a cent of the keyboard's frequencies. The tests use a small one of their own, and no real one has been tried.
 - The name, such as `5L 2s`, in a scale's description, and the six decimals of the reference frequency.

@@ -56,3 +56,48 @@ proof fn gaps_are_unique(stack: Stack, size: Int, one: Neighbors, other: Neighbo
   // The gap below it is the same as the last note's step.
   prove step_at(stack, size, size - 1) == one.fall
 }
+
+proof fn scales_are_counted(stack: Stack, near: Neighbors, size: Int) {
+  require are_neighbors(stack, near), fits_in_int(size)
+  require size <= near.full_size() or near.rise == near.fall
+  decreases size
+  claim two_step_count(stack, size)
+    == two_step_count(stack, min(size, near.parent_size())) + near.scale_count(size)
+
+  if size > near.parent_size() {
+    scales_are_counted(stack, near, size - 1)
+    two_steps_exactly_when(stack, size, near)
+  }
+}
+
+proof fn each_split_passes_a_scale(stack: Stack, near: Neighbors, times: Int) {
+  require are_neighbors(stack, near)
+  require times > 0, times * min(near.rise, near.fall) < max(near.rise, near.fall)
+  decreases times
+  claim two_step_count(stack, near.split(times).parent_size())
+    == two_step_count(stack, near.parent_size()) + times
+
+  scales_are_counted(stack, near, near.full_size())
+  if times > 1 {
+    split_keeps_neighbors(stack, near)
+    each_split_passes_a_scale(stack, near.split(1), times - 1)
+  }
+}
+
+proof fn halving_gives_a_child(parent: Scale, size: Int) {
+  require parent.neighbors.rise != parent.neighbors.fall
+
+  spec next = parent.neighbors.split(1)
+
+  require next.rise == next.fall, parent.size < size < next.full_size()
+
+  claim has_two_steps(parent.stack, size) and parent.stack.scale(size).parent() == parent
+
+  split_keeps_neighbors(parent.stack, parent.neighbors)
+  two_steps_exactly_when(parent.stack, size, next)
+  child = parent.stack.scale(size)
+  gaps_are_unique(parent.stack, size, next, child.neighbors)
+  notes_are_apart(parent.stack, size, next, next.above, child.neighbors.above)
+  notes_are_apart(parent.stack, size, next, next.below, child.neighbors.below)
+  parent_is_merge(child, parent)
+}

@@ -8,18 +8,29 @@ part of scales
 
 // Returns every two-step scale that has up to `max_size` notes to a period, smallest first. So the
 // first is the top of the tree, and each other comes after its parent.
-pub fn Stack.family(self, max_size: Int) -> List<Scale> {
-  claim result.size <= 1_000_000
-  claim every scale in result { scale.stack == self and scale.size <= max_size }
-  claim every i in 1..result.size { result[i - 1].size < result[i].size }
+pub fn Stack.family(self, max_size: Int) -> List<Scale> fails TooMany {
+  claim succeeds == (two_step_count(self, max_size) <= 1_000_000)
+  claim if succeeds { result.size <= 1_000_000 }
+  claim if succeeds {
+    every scale in result { scale.stack == self and scale.size <= max_size }
+  }
+
+  claim if succeeds {
+    every i in 1..result.size { result[i - 1].size < result[i].size }
+  }
+
   claim every size in 0..=max_size {
-    if has_two_steps(self, size) {
+    if succeeds and has_two_steps(self, size) {
       any scale in result { scale.size == size }
     }
   }
 
+  // No two members have the same size, so a small family needn't be counted.
+  if max_size > max_list_size and @family_size(max_size) > max_list_size { fail TooMany {} }
+
   var family = List<Scale>(), neighbors = Neighbors.first(self)
   loop {
+    invariant family.size == two_step_count(self, min(max_size, neighbors.parent_size()))
     invariant every scale in family {
       scale.stack == self and scale.size <= min(max_size, neighbors.parent_size())
     }
@@ -40,11 +51,30 @@ pub fn Stack.family(self, max_size: Int) -> List<Scale> {
       two_steps_exactly_when(self, size, neighbors)
     }
 
+    proof scales_are_counted(
+      self,
+      neighbors,
+      if neighbors.rise == neighbors.fall {
+        max_size
+      } else {
+        min(max_size, neighbors.full_size())
+      },
+    )
     family.append(neighbors.scales(self, max_size))
     if neighbors.rise == neighbors.fall or neighbors.full_size() >= max_size { return family }
     proof split_keeps_neighbors(self, neighbors)
     neighbors = neighbors.split(1)
   }
+}
+
+// Counts a family as quickly as one scale is found, so that a refusal comes at once.
+fn Stack.family_size(self, max_size: Int) -> Int {
+  proved require max_size >= 2
+  claim result == two_step_count(self, max_size)
+
+  (neighbors, splits) = Neighbors.at_size(self, max_size)
+  proof scales_are_counted(self, neighbors, max_size)
+  splits + neighbors.scale_count(max_size)
 }
 
 // Returns none for the two-note scale at the top of the tree.
@@ -75,10 +105,22 @@ pub proof fn parent_is_the_largest_even_scale(child: Scale, other: Scale) {
 }
 
 // Returns the scales whose parent this is, smallest first.
-pub fn Scale.children(self) -> List<Scale> {
-  claim result.size <= 1_000_000
-  claim every child: Scale { result.has(child) == (child.parent() == self) }
-  claim every i in 1..result.size { result[i - 1].size < result[i].size }
+pub fn Scale.children(self) -> List<Scale> fails TooMany {
+  claim if succeeds { result.size <= 1_000_000 }
+  claim if succeeds {
+    every child: Scale { result.has(child) == (child.parent() == self) }
+  }
+
+  claim if succeeds {
+    every i in 1..result.size { result[i - 1].size < result[i].size }
+  }
+
+  // They're only refused if there are more than the limit.
+  claim if fails {
+    every size in @size + 1..=@size + 1_000_001 {
+      has_two_steps(@stack, size) and @stack.scale(size).parent() == self
+    }
+  }
 
   prove every child: Scale { (child.parent() == self) == is_split_of(child, self) } by {
     parent_is_merge(child, self)
@@ -86,7 +128,17 @@ pub fn Scale.children(self) -> List<Scale> {
 
   if @neighbors.rise == @neighbors.fall { return [] }
   proof split_keeps_neighbors(@stack, @neighbors)
-  children = @neighbors.split(1).scales(@stack, @stack.period)
+  next = @neighbors.split(1)
+  prove every size in @size + 1..=@size + next.scale_count(@stack.period) {
+    if next.rise == next.fall {
+      has_two_steps(@stack, size) and @stack.scale(size).parent() == self
+    }
+  } by {
+    if next.rise == next.fall { halving_gives_a_child(self, size) }
+  }
+
+  if next.scale_count(@stack.period) > max_list_size { fail TooMany {} }
+  children = next.scales(@stack, @stack.period)
   prove every child: Scale {
     if is_split_of(child, self) { children.has(child) }
   } by {
@@ -115,6 +167,7 @@ fn Neighbors.merge(self) -> Neighbors {
 // Returns the two-step scales that have these neighbors.
 fn Neighbors.scales(self, stack: Stack, max_size: Int) -> List<Scale> {
   proved require are_neighbors(stack, self)
+  claim result.size == @scale_count(max_size)
   claim every scale in result {
     scale.stack == stack and @parent_size() < scale.size <= min(@full_size(), max_size)
   }
@@ -127,13 +180,18 @@ fn Neighbors.scales(self, stack: Stack, max_size: Int) -> List<Scale> {
     }
   }
 
-  (first, last) = if @rise == @fall {
-    (@parent_size() + 1, @full_size() - 1)
-  } else {
-    (@full_size(), @full_size())
-  }
-
+  (first, last) = @scale_sizes()
   var scales = List<Scale>()
   for size in first..=min(last, max_size) { scales.push(Scale.of(stack, size, self)) }
   scales
+}
+
+fn Neighbors.scale_count(self, max_size: Int) -> Int {
+  (first, last) = @scale_sizes()
+  if max_size < first { 0 } else { min(last, max_size) - first + 1 }
+}
+
+// The smallest and the largest size at which these neighbors give two kinds of step.
+fn Neighbors.scale_sizes(self) -> (Int, Int) {
+  if @rise == @fall { (@parent_size() + 1, @full_size() - 1) } else { (@full_size(), @full_size()) }
 }

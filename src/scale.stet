@@ -53,7 +53,7 @@ pub fn Stack.scale(self, size: Int) -> Scale fails NotTwoSteps {
   claim if fails NotTwoSteps(reason) { is_true_reason(self, size, reason) }
 
   if size < 2 { fail :too_few_notes }
-  neighbors = Neighbors.at_size(self, size)
+  (neighbors, _) = Neighbors.at_size(self, size)
   proof two_steps_exactly_when(self, size, neighbors)
   proof why_not_two_steps(self, size, neighbors)
   Neighbors { rise, fall, .. } = neighbors
@@ -131,14 +131,17 @@ fn Neighbors.split(self, times: Int) -> Neighbors {
 }
 
 // This is Euclid's algorithm on the two gaps, stopped at the size. Once the gaps are equal, the
-// stack has no nearer notes to give.
-fn Neighbors.at_size(stack: Stack, size: Int) -> Neighbors {
+// stack has no nearer notes to give. It also returns the number of splits, each of which passes one
+// two-step scale.
+fn Neighbors.at_size(stack: Stack, size: Int) -> (Neighbors, Int) {
   proved require size >= 2
-  claim are_neighbors_at(stack, size, result)
+  claim are_neighbors_at(stack, size, result.0)
+  claim result.1 == two_step_count(stack, result.0.parent_size())
 
-  var neighbors = Neighbors.first(stack)
+  var neighbors = Neighbors.first(stack), splits = 0
   while neighbors.full_size() < size and neighbors.rise != neighbors.fall {
     invariant are_neighbors(stack, neighbors) and neighbors.above < size and neighbors.below < size
+    invariant splits == two_step_count(stack, neighbors.parent_size())
     decreases neighbors.rise + neighbors.fall
 
     Neighbors { above, rise, below, fall } = neighbors
@@ -153,8 +156,10 @@ fn Neighbors.at_size(stack: Stack, size: Int) -> Neighbors {
       fall_splits(stack, neighbors, times)
     }
 
+    proof each_split_passes_a_scale(stack, neighbors, times)
     neighbors = neighbors.split(times)
+    splits += times
   }
 
-  neighbors
+  (neighbors, splits)
 }

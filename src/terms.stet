@@ -41,6 +41,15 @@ pub spec fn has_two_steps(stack: Stack, size: Int) -> Bool {
   }
 }
 
+// How many sizes have two kinds of step, up to this one.
+pub spec fn two_step_count(stack: Stack, max_size: Int) -> Int {
+  decreases max_size
+  claim 0 <= result <= max(max_size, 0)
+
+  if max_size <= 0 { return 0 }
+  two_step_count(stack, max_size - 1) + Int(has_two_steps(stack, max_size))
+}
+
 // Whether what a refusal says about the first `size` notes is true.
 pub spec fn is_true_reason(stack: Stack, size: Int, reason: NotTwoSteps) -> Bool {
   match reason {

@@ -41,7 +41,9 @@ test "the limit is on a family's members, and not on their size" {
   expect Stack(12, 7).family(Int.max_value()).size == 8
 }
 
-test "a larger family is refused" { expect refusal(() => ones().family(1_000_002)) == too_many }
+test "a larger family is refused" {
+  expect refusal(() => ones().family(each(1_000_002, Int.max_value()))) == too_many
+}
 
 test "a scale at the limit lists all of its children" {
   expect Stack(2_000_003, 2).scale(1_000_002).children().map(child => child.size)
@@ -50,4 +52,29 @@ test "a scale at the limit lists all of its children" {
 
 test "more children than that are refused" {
   expect refusal(() => Stack(2_000_005, 2).scale(1_000_003).children()) == too_many
+  expect refusal(() => Stack((1 << 61) + 1, 2).scale((1 << 60) + 1).children()) == too_many
+}
+
+test "the limit is exact for a family whose sizes skip, or that ends in many children" {
+  // The sizes run from 2 to 600,001, and then go up by 600,000.
+  runs = Stack(600_000 * 500_000 + 1, 500_000)
+  largest = 600_001 + 400_000 * 600_000
+  expect runs.family(largest + 599_999).last()?.size == largest
+  expect runs.family(largest).size == 1_000_000
+  expect refusal(() => runs.family(largest + 600_000)) == too_many
+
+  // Every size has two steps here, and those past half of the period are one scale's children.
+  expect Stack(1_000_001, 2).family(Int.max_value()).size == 999_999
+  expect Stack(1_000_003, 2).family(1_000_001).size == 1_000_000
+  expect refusal(() => Stack(1_000_003, 2).family(Int.max_value())) == too_many
+}
+
+// Listing even the first million each time would stop this from finishing.
+test "a refusal comes at once" {
+  halves = Stack((1 << 61) + 1, 2).scale((1 << 60) + 1)
+  for _ in 0..20_000 {
+    expect refusal(() => halves.notes()) == too_many
+    expect refusal(() => halves.children()) == too_many
+    expect refusal(() => halves.stack.family(Int.max_value())) == too_many
+  }
 }
