@@ -1,16 +1,12 @@
 // The limit of 1,000,000 on a list of notes, modes or scales.
 
 import scales { Stack }
+import ./samples { refusal }
 
 const too_many = "there are too many to list, since the limit is 1,000,000"
 
 // It has a scale of every size from 2 notes to 2^62 - 1.
 fn ones() -> Stack { Stack(1 << 62, 1) }
-
-fn refusal<T, E: Shown>(call: fn() -> T fails E) -> Text {
-  _ = call() catch e { return "{e}" }
-  "it isn't refused"
-}
 
 test "a scale at the limit lists all of its notes and modes" {
   scale = ones().scale(1_000_000)

@@ -94,3 +94,9 @@ pub fn mode_with(stack: Stack, pattern: Str) -> Mode {
   modes = stack.scale(pattern.size).modes()
   modes.first_where(mode => mode.pattern() == pattern) else panic("there's no such mode")
 }
+
+// The words that a call is refused in.
+pub fn refusal<T, E: Shown>(call: fn() -> T fails E) -> Text {
+  _ = call() catch e { return "{e}" }
+  "it isn't refused"
+}
