@@ -87,6 +87,10 @@ pub fn Mode.fit(self, melody: [Note], to: Mode) -> List<Note> fails OutOfRange {
   claim succeeds == every note in melody { is_in_range(self, note, to) }
   claim if succeeds { result.size == melody.size }
   claim if succeeds {
+    every note in result { to.pitch(note) succeeds }
+  }
+
+  claim if succeeds {
     every i, note in melody {
       is_nearest_note(to, size_of(self, note, to), divisions_of(self), result[i])
     }
@@ -101,6 +105,7 @@ pub fn Mode.fit(self, melody: [Note], to: Mode) -> List<Note> fails OutOfRange {
 
 // Returns the degree that's nearest to a pitch, or the lower of two that are equally near.
 pub fn Mode.nearest(self, pitch: Int) -> Note {
+  claim @pitch(result) succeeds
   claim result.is_plain()
   claim every other: Int {
     is_as_near(pitch, pitch_of(self, result), pitch_of_degree(self, other))
