@@ -19,6 +19,7 @@
 13. No note of the other mode is nearer in cents than the one that fitting chooses, and no key is nearer than the one that's given as the nearest, however large the divisions are.
 14. When no period is given, no root is nearer to four octaves above pitch 0 than the one on the root key.
 15. No list of notes, modes or scales that a stack or a scale gives has more than 1,000,000 members, and none is refused or cut short within that limit.
+16. Every note that's given by fitting, or as the nearest, has a pitch in its mode.
 
 ## Other rules
 - An interval that's negative or wider than the period is folded into it. One that's a whole number of periods is refused.
@@ -31,7 +32,7 @@
 - `translate` and `fit` refuse a melody as too high or too low if a note is outside Int's range in either mode's divisions, even by part of a division.
 - Otherwise `translate` refuses a melody with `DifferentDivisions` just when one of its notes falls between two of the other mode's divisions. An empty melody is never refused.
 - `fit` moves each pitch to the other mode's note that's nearest in cents, where `translate` keeps it.
-- `nearest` and `fit` go down on a tie. Within a step of either end of Int, they may choose a degree whose pitch doesn't fit, and `pitch` then refuses it.
+- `nearest` and `fit` go down on a tie. If that note's pitch doesn't fit in an Int, they refuse it as too high or too low, and never take a farther one.
 - A frequency that's too high for an F64, some thousand octaves up, is infinity, and one that's too low is 0.
 - A period's number changes at the mode's root, and pitch 0 is the root in period 0. Text without that number is refused.
 - `read` accepts extra zeros, as in `C04+0`, but no spaces around a note, and `write` adds neither.

@@ -87,7 +87,7 @@ fn main() {
 }
 ```
 
-`translate` never changes how a melody sounds. So it fails with `DifferentDivisions` if a note falls between two of the other mode's divisions, as all but the first of this tune's do in 31. `translate` and `fit` fail with `OutOfRange` if a note is outside Int's range of pitches in either mode's divisions, and `play` says that it's beyond the ends.
+`translate` never changes how a melody sounds. So it fails with `DifferentDivisions` if a note falls between two of the other mode's divisions, as all but the first of this tune's do in 31. `translate` and `fit` fail with `OutOfRange` if a note is outside Int's range of pitches in either mode's divisions, and `play` says that it's beyond the ends. `fit` and `nearest` also fail with `OutOfRange` if the nearest note's own pitch is outside that range, and never take a farther note.
 
 ## Where a tune lands on a keyboard
 Unless you give `root_period`, the root key plays the root that's nearest to four octaves above pitch 0, or the lower of two that are equally near. That's period 4 if the period is an octave, and period 16 if it's a quarter of one. If some key's pitch would then be too high or too low, the keyboard is refused, and you can give a period.
@@ -172,8 +172,8 @@ A period or a pitch may be any size that an Int holds. Finding a scale doesn't l
 
 **Melodies.** Here and in playing, a note's cents are counted from its own mode's root in period 0, and are exact however large the divisions are.
 - Each note of a translated melody has exactly as many cents as it had.
-- No degree is nearer in cents than the one that `nearest` or `fit` chooses, and a tie goes down.
-- `translate` and `fit` refuse a melody if a note is outside Int's range in either mode's divisions. `translate` also refuses one if a note falls between two of the other mode's divisions. They refuse nothing else.
+- No degree is nearer in cents than the one that `nearest` or `fit` chooses, and a tie goes down. That note always has a pitch in its mode, and `nearest` refuses just when it wouldn't.
+- `translate` and `fit` refuse a melody if a note is outside Int's range in either mode's divisions. `translate` also refuses one if a note falls between two of the other mode's divisions, and `fit` if the nearest note's pitch is out of range. They refuse nothing else.
 - Between modes of one size, a translated note has the simplest spelling that its own degree or the two next to its pitch can give, and a tie goes toward its own degree. Between other modes, it's spelled as `spell` would.
 - A note with no accidental or offset gains neither in a larger scale of the same stack on the same root. In another mode of its own scale, it gains one sharp or flat at most and no offset, if `is_even` accepts the scale.
 - Translating a note into its own mode never makes its offset larger.

@@ -84,7 +84,7 @@ pub fn Mode.translate(self, melody: [Note], to: Mode, prefer: Prefer = :sharps) 
 // Moves each note of a melody to the degree of another mode that's nearest in cents, for an
 // instrument that has no other keys.
 pub fn Mode.fit(self, melody: [Note], to: Mode) -> List<Note> fails OutOfRange {
-  claim succeeds == every note in melody { is_in_range(self, note, to) }
+  claim succeeds == every note in melody { can_fit(self, note, to) }
   claim if succeeds { result.size == melody.size }
   claim if succeeds {
     every note in result { to.pitch(note) succeeds }
@@ -103,29 +103,40 @@ pub fn Mode.fit(self, melody: [Note], to: Mode) -> List<Note> fails OutOfRange {
   melody.map(note => to.nearest_to(@carry(note, to)))
 }
 
-// Returns the degree that's nearest to a pitch, or the lower of two that are equally near.
-pub fn Mode.nearest(self, pitch: Int) -> Note {
-  claim @pitch(result) succeeds
-  claim result.is_plain()
-  claim every other: Int {
-    is_as_near(pitch, pitch_of(self, result), pitch_of_degree(self, other))
+// Returns the degree that's nearest to a pitch, or the lower of two that are equally near. If that
+// one's own pitch is out of range, it fails, and doesn't take a farther one.
+pub fn Mode.nearest(self, pitch: Int) -> Note fails OutOfRange {
+  claim fails == is_nearest_out_of_range(self, pitch, 1)
+  claim if succeeds { result.is_plain() and @pitch(result) succeeds }
+  claim if succeeds {
+    every other: Int {
+      is_as_near(pitch, pitch_of(self, result), pitch_of_degree(self, other))
+    }
   }
 
   // Every lower degree is further away, so a tie goes down.
-  claim every other in Int.min_value()..result.degree {
-    not is_as_near(pitch, pitch_of_degree(self, other), pitch_of(self, result))
+  claim if succeeds {
+    every other in Int.min_value()..result.degree {
+      not is_as_near(pitch, pitch_of_degree(self, other), pitch_of(self, result))
+    }
   }
 
   @nearest_to(ExactPitch { whole: pitch })
 }
 
-fn Mode.nearest_to(self, pitch: ExactPitch) -> Note {
-  claim is_nearest_note(self, pitch.whole * pitch.parts + pitch.part, pitch.parts, result)
+fn Mode.nearest_to(self, pitch: ExactPitch) -> Note fails OutOfRange {
+  spec size = pitch.whole * pitch.parts + pitch.part
+
+  claim fails == is_nearest_out_of_range(self, size, pitch.parts)
+  claim if succeeds {
+    is_nearest_note(self, size, pitch.parts, result) and fits_in_int(pitch_of(self, result))
+  }
 
   below = @degree_at_or_below(pitch.whole)
-  is_above_nearer = pitch.is_past_midway(@degree_pitch(below), @degree_pitch(below + 1))
-  degree = if is_above_nearer { below + 1 } else { below }
+  (low, high) = (@degree_pitch(below), @degree_pitch(below + 1))
+  (degree, reached) = if pitch.is_past_midway(low, high) { (below + 1, high) } else { (below, low) }
   proof nearer_neighbor_is_nearest(self, pitch, below, degree)
+  if Int.of(reached) is none { fail OutOfRange {} }
   Note { degree }
 }
 

@@ -203,6 +203,18 @@ pub spec fn is_nearest_note(mode: Mode, size: Int, units: Int, note: Note) -> Bo
   }
 }
 
+// The nearest note's own pitch doesn't fit in an Int.
+pub spec fn is_nearest_out_of_range(mode: Mode, size: Int, units: Int) -> Bool {
+  any note: Note {
+    is_nearest_note(mode, size, units, note) and not fits_in_int(pitch_of(mode, note))
+  }
+}
+
+pub spec fn can_fit(from: Mode, note: Note, to: Mode) -> Bool {
+  is_in_range(from, note, to)
+    and not is_nearest_out_of_range(to, size_of(from, note, to), divisions_of(from))
+}
+
 pub spec fn is_as_near(target: Int, chosen: Int, other: Int) -> Bool {
   magnitude(chosen - target) <= magnitude(other - target)
 }

@@ -1,8 +1,10 @@
 // Fitting a melody to a mode in other divisions.
 
 import big { Integer }
-import scales { Mode, Notation, Note, OutOfRange }
-import ./samples { at_pitch, finest_major, major, mixed_modes, nine_in_a_twelfth, tune, two_notes }
+import scales { Mode, Notation, Note, OutOfRange, Stack }
+import ./samples {
+  at_pitch, finest_major, major, mixed_modes, mode_with, nine_in_a_twelfth, tune, two_notes,
+}
 
 test "a note takes the degree that's nearest in cents" {
   // C# is 77 cents above C, and Db is 116.
@@ -43,9 +45,17 @@ test "a note that's out of range in either mode's divisions isn't fitted" {
 
 test "the range ends exactly at the highest and lowest Int" {
   (top, bottom) = (Int.max_value(), Int.min_value())
-  (from, to) = (two_notes(top - 1), two_notes(top))
-  expect from.fit([at_pitch(top - 1)], to) == [to.nearest(top)]
-  expect major(12, 7).fit([at_pitch(bottom / 2)], major(24, 14)) == [major(24, 14).nearest(bottom)]
+
+  // The first has a note at both ends, and the second at the lowest.
+  to = mode_with(Stack(top, 3, period: 5), "sL")
+  minor = mode_with(Stack(24, 14), "LsLLsLL")
+  from = two_notes(top - 1)
+  expect to.pitch(from.fit([at_pitch(top - 1)], to)[0]) == top
+  expect minor.pitch(major(12, 7).fit([at_pitch(bottom / 2)], minor)[0]) == bottom
+
+  // The nearest notes to the same two pitches are beyond the ends here.
+  expect from.fit([at_pitch(top - 1)], two_notes(top)) fails OutOfRange {}
+  expect major(12, 7).fit([at_pitch(bottom / 2)], major(24, 14)) fails OutOfRange {}
 
   // Each of these is beyond an end by less than a division.
   expect from.fit([at_pitch(-top)], to) fails OutOfRange {}
@@ -73,7 +83,11 @@ test "in any divisions, neither neighbor is nearer" (from: Divisions, to: Divisi
   size = Integer.from_int(pitch).mul_int(to)
   is_in_range = Integer.from_int(Int.min_value()).mul_int(from).compare(size) <= 0
     and Integer.from_int(Int.max_value()).mul_int(from).compare(size) >= 0
-  if not is_in_range {
+
+  // The highest note with a pitch is 2 below the highest Int, and the next is 1 above it. The
+  // lowest Int is nearer to a note above it.
+  midway = Integer.from_int(Int.max_value()).mul_int(2).add_int(-1)
+  if not is_in_range or size.mul_int(2).compare(midway.mul_int(from)) > 0 {
     expect two_notes(from).fit([at_pitch(pitch)], two_notes(to)) fails OutOfRange {}
     return
   }

@@ -1,5 +1,5 @@
 import scales { Accidental, DifferentDivisions, Mode, Note, OutOfRange, Prefer, Stack }
-import ./samples { extreme_modes, major, simplest_notes, small_modes }
+import ./samples { major, simplest_notes, small_modes }
 
 fn plain(degrees: [Int]) -> List<Note> { degrees.map(degree => Note { degree }) }
 
@@ -136,17 +136,5 @@ test "the nearest degree is the one that a search finds" {
     for pitch in -mode.scale.stack.period..=mode.scale.stack.period {
       expect mode.nearest(pitch) == notes.min_by(note => (mode.pitch(note) - pitch).abs())
     }
-  }
-}
-
-test "the degree that's nearest to the lowest pitch may be too low to have one" {
-  minor = major(12, 7).scale.modes()[4]
-  expect minor.pitch(minor.nearest(Int.min_value())) fails OutOfRange {}
-}
-
-test "the highest and lowest pitches have a nearest degree" {
-  for mode in extreme_modes() {
-    expect mode.nearest(Int.min_value()).degree < 0
-    expect mode.nearest(Int.max_value()).degree > 0
   }
 }
