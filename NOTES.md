@@ -1,7 +1,7 @@
 # Notes
 
 ## Open questions
-1. Should there be a way to translate a note that falls between two of the other mode's divisions? The owner asked for `translate` to take any two modes. But `D4` of 12 divisions is pitch 129 1/6 of 31, and an offset counts whole divisions, so every spelling would change its sound and break rule 6. For now such a melody is refused, which from 12 to 19, 31 or 53 is any tune that isn't all octaves of the root. `fit` and the nearest keys do take it. Rounding to the nearest division could be a choice that the caller makes, as `:nearest` is in `play`, if rule 6 allowed for it.
+None.
 
 ## Rules that must always hold
 1. A scale's steps add up exactly to the period.
@@ -30,7 +30,7 @@
 - Between modes of one size, `translate` also tries the note's own degree, with no sign or up to two sharps or flats. The smallest offset wins, then the fewest accidentals, and then the degree nearest to the note's own, so `prefer` is ignored. No other degree that isn't next to a pitch is ever used.
 - Translating, fitting and playing carry a note by its exact size in cents above the root in period 0, with the two roots at the same pitch. The divisions and the periods may differ. An offset counts the divisions of the mode that it's written in.
 - `translate` and `fit` refuse a melody as too high or too low if a note is outside Int's range in either mode's divisions, even by part of a division.
-- Otherwise `translate` refuses a melody with `DifferentDivisions` just when one of its notes falls between two of the other mode's divisions. An empty melody is never refused.
+- Otherwise `translate` refuses a melody with `DifferentDivisions` just when one of its notes falls between two of the other mode's divisions, and never rounds it. An empty melody is never refused.
 - `fit` moves each pitch to the other mode's note that's nearest in cents, where `translate` keeps it.
 - `nearest` and `fit` go down on a tie. If that note's pitch doesn't fit in an Int, they refuse it as too high or too low, and never take a farther one.
 - A frequency that's too high for an F64, some thousand octaves up, is infinity, and one that's too low is 0.
