@@ -28,7 +28,6 @@ proof fn listed_exactly_when_a_note(mode: Mode, pitch: Int) {
 
   period = mode.scale.stack.period
   notes_fill_a_period(mode.scale, mode.notes)
-  prove (pitch % period + period) % period == pitch
 
   sum = mode.root() + pitch
   prove sum % period == if sum < period { sum } else { sum - period }
@@ -53,6 +52,7 @@ proof fn degree_fits(mode: Mode, periods: Int, within: Int, height: Int) {
   require Int.min_value() <= periods * mode.scale.stack.period + height <= Int.max_value()
   claim Int.min_value() <= periods * mode.scale.size + within < Int.max_value()
 
+  // On either side of the step, there are at least as many divisions as degrees.
   heights_rise(mode, 0, within)
   heights_rise(mode, within + 1, mode.scale.size)
 }

@@ -128,7 +128,6 @@ pub fn Keyboard.new(
   for degree in flats {
     if not (0 <= degree < mode.scale.size) { fail :no_such_degree(degree) }
     below = (degree - 1).floor_mod(mode.scale.size)
-    proof black_keys_repeat(mode, layout, degree - 1, Int(degree == 0))
     if not mode.has_black_key_above(below, layout) { fail :no_black_key_below(degree) }
   }
 

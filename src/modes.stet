@@ -86,6 +86,7 @@ pub fn Scale.modes(self) -> List<Mode> fails TooMany {
   prove every k in 0..@size {
     any mode in modes { mode.root() == stacked(@stack, k) }
   } by {
+    // Note k's place in the list is where its mode starts.
     if notes.find(stacked(@stack, k)) is some(start) { prove modes.has(unsorted[start]) }
   }
 

@@ -60,6 +60,15 @@ pub fn Keyboard.play(self, melody: [Note], from: Mode, choice: KeyChoice = :exac
 // Any key's note leads back to that key.
 pub proof fn notes_lead_back(keyboard: Keyboard, key: MidiKey, choice: KeyChoice) {
   claim keyboard.play([keyboard.note(key)], keyboard.mode, choice) == [key]
+
+  // The note has its key's size, and the keys rise, so no other key has that size.
+  units = divisions_of(keyboard.mode)
+  size = size_of(keyboard.mode, keyboard.note(key), keyboard.mode)
+  prove size == keyboard.pitches[key] * units
+  prove can_play(keyboard, keyboard.mode, keyboard.note(key), choice)
+  prove every other in 0..key_count {
+    if is_nearest_key(keyboard, size, units, other) { other == key }
+  }
 }
 
 // Returns the lower of two keys that are equally near, and none for a pitch beyond the ends.

@@ -87,6 +87,25 @@ data Candidate { degree: Int, accidental: Accidental, offset: i128 } where offse
 
 // Spells a pitch from one degree, with the fewest sharps or flats that come nearest to it.
 fn Mode.reach(self, degree: Int, pitch: Int) -> Candidate {
+  spec distance = pitch - pitch_of_degree(self, degree)
+
+  claim result.degree == degree
+  claim sharps_in(result.accidental) * (@scale.large_step - @scale.small_step) + result.offset
+    == distance
+  claim if distance >= 0 {
+    sharps_in(result.accidental) >= 0
+  } else {
+    sharps_in(result.accidental) <= 0
+  }
+
+  claim every other: Accidental {
+    left = magnitude(distance - sharps_in(other) * (@scale.large_step - @scale.small_step))
+    other == result.accidental
+      or magnitude(result.offset) < left
+      or (magnitude(result.offset) == left
+        and magnitude(sharps_in(result.accidental)) < magnitude(sharps_in(other)))
+  }
+
   gap = pitch - @degree_pitch(degree)
   chroma = i128(@scale.large_step - @scale.small_step)
 
