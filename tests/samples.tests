@@ -28,6 +28,13 @@ pub fn major(divisions: Int, fifth: Int) -> Mode { Stack(divisions, fifth).scale
 
 pub fn a_minor() -> Mode { mode_with(Stack(12, 7), "LsLLsLL") }
 
+// The notes C, D, E, G and A.
+pub fn pentatonic() -> Mode {
+  Stack(12, 7).scale(5).mode_on(0) else panic("0 is always a note")
+}
+
+pub fn plain(degrees: [Int]) -> List<Note> { degrees.map(degree => Note { degree }) }
+
 // Reads a melody that's lettered from C. Any major mode gives these names the same Notes.
 pub fn tune(text: Str) -> List<Note> {
   notation = Notation.lettered(major(12, 7), root: "C")
