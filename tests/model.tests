@@ -82,6 +82,23 @@ fn degree_pitch(pitches: [Int], period: Int, degree: Int) -> Int {
   degree.floor_div(pitches.size) * period + pitches[degree.floor_mod(pitches.size)]
 }
 
+// A mode's own note, whose pitch may not fit in an Int.
+pub data Nearest { degree: i128, pitch: i128 }
+
+// Returns the note that's nearest to a height, which has this many units to a division, or the
+// lower of two that tie. It tries every note from the root below the height to the root above.
+pub fn nearest_note(pitches: [Int], period: Int, height: Int, units: Int = 1) -> Nearest {
+  periods = i128(height).floor_div(i128(period) * units)
+  notes = List.filled_by(pitches.size + 1, i => {
+    Nearest {
+      degree: periods * pitches.size + i,
+      pitch: periods * period + (pitches.get(i) else period),
+    }
+  })
+
+  notes.min_by(note => (note.pitch * units - height).abs()) else panic("a mode has notes")
+}
+
 pub data KeyModel { spelling: Spelling, pitch: Int }
 
 // Returns the degrees of one period that have a large step just below them.

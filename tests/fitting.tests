@@ -1,9 +1,16 @@
-// Fitting a melody to a mode in other divisions.
+// Fitting a melody to a mode's own notes, and finding the note that's nearest to one pitch.
 
 import big { Integer }
 import scales { Mode, Notation, Note, OutOfRange, Stack }
+import ./model
 import ./samples {
-  at_pitch, finest_major, major, mixed_modes, mode_with, nine_in_a_twelfth, tune, two_notes,
+  a_minor, at_pitch, extreme_modes, finest_major, major, mixed_modes, mode_with, model_pitches,
+  nine_in_a_twelfth, pentatonic, plain, refusal, small_modes, tune, two_notes,
+}
+
+test "fitting moves a note to the nearest degree, and down on a tie" {
+  expect major(12, 7).fit(plain([0, 3, 6]), pentatonic()) == plain([0, 2, 5])
+  expect [-1, 1].map(pitch => pentatonic().nearest(pitch)) == plain([0, 0])
 }
 
 test "a note takes the degree that's nearest in cents" {
@@ -16,10 +23,6 @@ test "a tie in cents goes down, on either side of the root" {
 
   // These are midway between E and F, which are one division apart in 12.
   expect major(24, 14).fit(tune("E4+1 E-1+1"), major(12, 7)) == tune("E4 E-1")
-}
-
-test "an empty melody fits to an empty one" {
-  expect major(12, 7).fit([], major(each(24, 25), 14)).is_empty()
 }
 
 test "the periods may differ as well as the divisions" {
@@ -35,6 +38,16 @@ test "the smallest part of a division settles what would be a tie" {
     melody = midways.map(pitch => at_pitch(pitch + nudge))
     expect finest_major().fit(melody, major(12, 7)) == tune(expected)
   }
+}
+
+test "an empty melody fits to an empty one" {
+  expect major(12, 7).fit([], each(pentatonic(), major(24, 14), major(25, 14))).is_empty()
+}
+
+// A note is refused if it's out of range, or if its nearest note is.
+
+test "a melody with a note that has no pitch isn't fitted" {
+  expect major(12, 7).fit(plain([0, Int.max_value()]), pentatonic()) fails OutOfRange {}
 }
 
 test "a note that's out of range in either mode's divisions isn't fitted" {
@@ -62,17 +75,63 @@ test "the range ends exactly at the highest and lowest Int" {
   expect major(24, 14).fit([at_pitch(top / 3 * 2 + 1)], major(36, 21)) fails OutOfRange {}
 }
 
+const out_of_range = "the note is too high or too low"
+
+fn fitted(pitch: Int, to: Mode) -> Note { major(12, 7).fit([at_pitch(pitch)], to)[0] }
+
+test "the lowest pitch is refused in minor, where a tie goes down to a note that has no pitch" {
+  (minor, lowest) = (a_minor(), Int.min_value())
+  expect refusal(() => minor.nearest(lowest)) == out_of_range
+  expect refusal(() => fitted(lowest, minor)) == out_of_range
+  expect minor.pitch(minor.nearest(lowest + 1)) == lowest + 1
+  expect minor.pitch(fitted(lowest + 1, minor)) == lowest + 1
+}
+
+test "the highest pitch is refused if its nearest note is higher, though a farther one fits" {
+  (mode, highest) = (mode_with(Stack(12, 7), "LsLss"), Int.max_value())
+  expect refusal(() => mode.nearest(highest)) == out_of_range
+  expect refusal(() => fitted(highest, mode)) == out_of_range
+  expect mode.pitch(mode.nearest(highest - 1)) == highest - 2
+  expect mode.pitch(fitted(highest - 1, mode)) == highest - 2
+}
+
+// Every nearest note is the one that the model's search finds.
+
+fn search(mode: Mode, height: Int, units: Int = 1) -> model.Nearest {
+  model.nearest_note(model_pitches(mode), mode.scale.stack.period, height, units)
+}
+
+test "the nearest degree is the one that a search finds" {
+  for mode in small_modes(11) {
+    for pitch in -mode.scale.stack.period..=mode.scale.stack.period {
+      expect mode.nearest(pitch) == Note { degree: Int(search(mode, pitch).degree) }
+    }
+  }
+}
+
 test "between any two small modes, a note takes the degree that a search finds" {
   for from in mixed_modes() {
     for to in mixed_modes() {
       (from_divisions, to_divisions) = (from.scale.stack.divisions, to.scale.stack.divisions)
-      reach = 3 * to.scale.size
-      degrees = List.filled_by(2 * reach + 1, i => Note { degree: i - reach })
       for pitch in -from_divisions..=from_divisions {
-        nearest =
-          degrees.min_by(note => (to.pitch(note) * from_divisions - pitch * to_divisions).abs())
-        expect from.fit([at_pitch(pitch)], to)[0] == nearest
+        found = search(to, pitch * to_divisions, units: from_divisions)
+        expect from.fit([at_pitch(pitch)], to) == [Note { degree: Int(found.degree) }]
       }
+    }
+  }
+}
+
+test "near either end, a pitch takes the note that a search finds, or is refused if that has none" {
+  inward = each(0..12)
+  pitch = each(Int.min_value() + inward, Int.max_value() - inward)
+  for mode in extreme_modes() + small_modes(11) {
+    found = search(mode, pitch)
+    if Int.of(found.pitch) is none {
+      expect mode.nearest(pitch) fails OutOfRange {}
+      expect mode.fit([at_pitch(0), at_pitch(pitch)], mode) fails OutOfRange {}
+    } else {
+      expect mode.nearest(pitch) == Note { degree: Int(found.degree) }
+      expect mode.fit([at_pitch(pitch)], mode) == [Note { degree: Int(found.degree) }]
     }
   }
 }
