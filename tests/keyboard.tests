@@ -1,6 +1,8 @@
+// Laying a mode on the keys, and tuning them.
+
 import scales { Keyboard, Layout, NoSuchKey, Notation, Note, Stack }
 import ./model
-import ./samples { as_note, major, model_pitches, nine_in_a_twelfth, small_modes }
+import ./samples { as_note, major, mode_with, model_pitches, nine_in_a_twelfth, small_modes, tune }
 
 fn names(keyboard: Keyboard, root: Str, keys: [Int]) -> Text {
   notation = Notation.lettered(keyboard.mode, root)
@@ -10,6 +12,12 @@ fn names(keyboard: Keyboard, root: Str, keys: [Int]) -> Text {
 fn frequencies(keyboard: Keyboard, keys: [Int]) -> Text {
   keys.map(key => keyboard.frequency(key).to_fixed(3)).join(" ")
 }
+
+fn middle_key(keyboard: Keyboard) -> Text {
+  "{Notation.lettered(keyboard.mode).write(keyboard.note(60))} at {keyboard.pitch(60)}"
+}
+
+// Each key plays the note that the layout and the flats call for.
 
 test "in the plain layout, each key plays the next degree" {
   keyboard = Keyboard(major(12, 7))
@@ -85,6 +93,91 @@ test "every small mode has the model's keys, with no flats, some or all" {
   }
 }
 
+// With no period given, the root key plays the root that's nearest to four octaves.
+
+test "a tune is in its own octave when the period is a quarter of one" {
+  (mode, melody) = (mode_with(Stack(12, 1, period: 3), "Ls"), tune("C4 E4 G4 A4"))
+  keyboard = Keyboard(mode, :black_keys)
+  expect keyboard.play(melody, major(12, 7)) == [60, 64, 67, 69]
+  expect middle_key(keyboard) == "A16 at 48"
+  expect keyboard.frequency(60).to_fixed(3) == "261.626"
+
+  given = Keyboard(mode, :black_keys, root_period: 4)
+  expect given.play(melody, major(12, 7)) == [96, 100, 103, 105]
+  expect middle_key(given) == "A4 at 12"
+  expect given.scl() == keyboard.scl() and given.kbm() == keyboard.kbm()
+  for key in 0..128 { expect given.frequency(key) == keyboard.frequency(key) }
+}
+
+test "a tune's nearest keys are near the middle when the period is half an octave" {
+  keyboard = Keyboard(mode_with(Stack(22, 2, period: 11), "Lssss"), :black_keys)
+  expect keyboard.play(tune("C4 E4 G4 A4"), major(12, 7), :nearest) == [60, 64, 67, 69]
+  expect middle_key(keyboard) == "A8 at 88"
+  expect keyboard.frequency(60).to_fixed(3) == "265.780"
+}
+
+test "the root is above four octaves if that one is nearer" {
+  expect nine_in_a_twelfth().pattern() == "LsLsLsLss"
+  keyboard = Keyboard(nine_in_a_twelfth(), :black_keys)
+  expect keyboard.play(tune("C4 E4 G4 A4"), major(12, 7), :nearest) == [54, 57, 59, 60]
+  expect middle_key(keyboard) == "A3 at 195"
+}
+
+test "the lower of two roots that are equally near is taken" {
+  mode = mode_with(Stack(12, 7, period: 32), "LLLLs")
+  expect middle_key(Keyboard(mode, :black_keys)) == "A1 at 32"
+}
+
+test "a slightly stretched octave still has period 4" {
+  mode = mode_with(Stack(1200, 702, period: 1201), "LLLsLLs")
+  expect middle_key(Keyboard(mode, :black_keys)) == "A4 at 4804"
+}
+
+test "a keyboard is refused if four octaves are too high, unless a period is given" {
+  mode = mode_with(Stack(Int.max_value(), 1, period: 3), "Ls")
+  expect Keyboard(mode, :black_keys) fails :pitch_out_of_range(0)
+  expect Keyboard(mode, :black_keys, root_period: 4).pitch(60) == 12
+}
+
+test "in any small divisions and period, the root key has the root that a search finds" {
+  root_key = each(0, 60, 127)
+  for divisions in 1..=13 {
+    for period in 3..=9 * divisions {
+      roots = List.filled_by(4 * divisions + 1, periods => periods * period)
+      keyboard = Keyboard(Stack(divisions, 1, period).scale(2).modes()[0], root_key: root_key)
+      expect keyboard.pitch(root_key) == roots.min_by(root => (root - 4 * divisions).abs())
+    }
+  }
+}
+
+// The keys are tuned from the reference key.
+
+test "the reference key sounds exactly at any frequency from 1 to 100,000 Hz" {
+  (key, hertz) = (each(0, 61, 127), each(1.0, 432.123_456_789, 100_000.0))
+  keyboard = Keyboard(major(31, 18), :black_keys, reference_key: key, reference_frequency: hertz)
+  expect keyboard.frequency(key) == hertz
+}
+
+test "the root's period changes no frequency, however far off it is" {
+  usual = Keyboard(major(12, 7), :black_keys)
+  far = Keyboard(major(12, 7), :black_keys, root_period: each(-1, 1) * 700_000_000_000_000_001)
+  for key in 0..128 { expect far.frequency(key) == usual.frequency(key) }
+}
+
+test "two keys are in tune even if their pitches differ by more than an Int holds" {
+  // Each step is about a 64th of an octave, so the keyboard has nearly all of Int's range.
+  mode = Stack(Int.max_value(), (1 << 57) + 1).scale(64).modes()[0]
+  keyboard = Keyboard(mode, root_key: 64, root_period: 0, reference_key: 0)
+  expect frequencies(keyboard, [0, 64, 96, 127]) == "440.000 880.000 1244.508 1741.041"
+}
+
+test "a key's frequency may be infinity or 0" {
+  keyboard = Keyboard(Stack(1, 40, period: 100).scale(2).modes()[0])
+  expect keyboard.frequency(0) == 0.0 and keyboard.frequency(127) == F64.infinity()
+}
+
+// A keyboard or a key is refused for the reasons that NOTES.md lists.
+
 test "a flat is refused if its degree is out of range or has no black key just below it" {
   mode = major(12, 7)
   expect Keyboard(mode, :black_keys, flats: [3]) fails :no_black_key_below(3)
@@ -105,12 +198,6 @@ test "a key outside 0 to 127 is refused" {
   expect keyboard.pitch(key) fails e and e == NoSuchKey { key }
 }
 
-test "the reference key sounds exactly at any frequency from 1 to 100,000 Hz" {
-  (key, hertz) = (each(0, 61, 127), each(1.0, 432.123_456_789, 100_000.0))
-  keyboard = Keyboard(major(31, 18), :black_keys, reference_key: key, reference_frequency: hertz)
-  expect keyboard.frequency(key) == hertz
-}
-
 test "any other reference frequency is refused" {
   (too_low, too_high) = (F64(1).nextafter(0.0), F64(100_000).nextafter(F64.infinity()))
   for hertz in [0.5, 0.0, -440.0, F64.nan(), F64.infinity(), too_low, too_high] {
@@ -124,24 +211,6 @@ test "of several faults, the one that NOTES.md lists first is given" {
   expect Keyboard(mode, :plain, [2], 60, far, -1, 0.5) fails :bad_reference_key(-1)
   expect Keyboard(mode, :plain, [2], 60, far, 69, 0.5) fails :bad_reference_frequency
   expect Keyboard(mode, :plain, [2], 60, far) fails :no_black_key_below(2)
-}
-
-test "the root's period changes no frequency, however far off it is" {
-  usual = Keyboard(major(12, 7), :black_keys)
-  far = Keyboard(major(12, 7), :black_keys, root_period: each(-1, 1) * 700_000_000_000_000_001)
-  for key in 0..128 { expect far.frequency(key) == usual.frequency(key) }
-}
-
-test "two keys are in tune even if their pitches differ by more than an Int holds" {
-  // Each step is about a 64th of an octave, so the keyboard has nearly all of Int's range.
-  mode = Stack(Int.max_value(), (1 << 57) + 1).scale(64).modes()[0]
-  keyboard = Keyboard(mode, root_key: 64, root_period: 0, reference_key: 0)
-  expect frequencies(keyboard, [0, 64, 96, 127]) == "440.000 880.000 1244.508 1741.041"
-}
-
-test "a key's frequency may be infinity or 0" {
-  keyboard = Keyboard(Stack(1, 40, period: 100).scale(2).modes()[0])
-  expect keyboard.frequency(0) == 0.0 and keyboard.frequency(127) == F64.infinity()
 }
 
 test "a keyboard is refused if its pitches are far beyond an Int" {
