@@ -5,7 +5,7 @@ import scales { Mode, Notation, Note, OutOfRange, Stack }
 import ./model
 import ./samples {
   a_minor, at_pitch, extreme_modes, finest_major, major, mixed_modes, mode_with, model_pitches,
-  nine_in_a_twelfth, pentatonic, plain, refusal, small_modes, tune, two_notes,
+  nine_in_a_twelfth, pentatonic, plain, small_modes, tune, two_notes,
 }
 
 test "fitting moves a note to the nearest degree, and down on a tie" {
@@ -81,16 +81,16 @@ fn fitted(pitch: Int, to: Mode) -> Note { major(12, 7).fit([at_pitch(pitch)], to
 
 test "the lowest pitch is refused in minor, where a tie goes down to a note that has no pitch" {
   (minor, lowest) = (a_minor(), Int.min_value())
-  expect refusal(() => minor.nearest(lowest)) == out_of_range
-  expect refusal(() => fitted(lowest, minor)) == out_of_range
+  expect minor.nearest(lowest) fails e and "{e}" == out_of_range
+  expect fitted(lowest, minor) fails e and "{e}" == out_of_range
   expect minor.pitch(minor.nearest(lowest + 1)) == lowest + 1
   expect minor.pitch(fitted(lowest + 1, minor)) == lowest + 1
 }
 
 test "the highest pitch is refused if its nearest note is higher, though a farther one fits" {
   (mode, highest) = (mode_with(Stack(12, 7), "LsLss"), Int.max_value())
-  expect refusal(() => mode.nearest(highest)) == out_of_range
-  expect refusal(() => fitted(highest, mode)) == out_of_range
+  expect mode.nearest(highest) fails e and "{e}" == out_of_range
+  expect fitted(highest, mode) fails e and "{e}" == out_of_range
   expect mode.pitch(mode.nearest(highest - 1)) == highest - 2
   expect mode.pitch(fitted(highest - 1, mode)) == highest - 2
 }

@@ -2,7 +2,9 @@
 
 import scales { Keyboard, Layout, NoSuchKey, Notation, Note, Stack }
 import ./model
-import ./samples { as_note, major, mode_with, model_pitches, nine_in_a_twelfth, small_modes, tune }
+import ./samples {
+  as_note, major, mode_on, mode_with, model_pitches, nine_in_a_twelfth, small_modes, tune,
+}
 
 fn names(keyboard: Keyboard, root: Str, keys: [Int]) -> Text {
   notation = Notation.lettered(keyboard.mode, root)
@@ -220,7 +222,7 @@ test "a keyboard is refused if its pitches are far beyond an Int" {
 
 test "a keyboard may reach either end of Int, and go no further" {
   // Its pitches are 0, 1 and 3 in each period of 4.
-  mode = Stack(4, 1).scale(3).mode_on(1) else panic("1 is a note")
+  mode = mode_on(Stack(4, 1).scale(3), 1)
   (lowest, highest) = (Int.min_value() / 4, Int.max_value() / 4)
 
   low = Keyboard(mode, root_key: 0, root_period: lowest)
@@ -234,7 +236,7 @@ test "a keyboard may reach either end of Int, and go no further" {
 
 test "a black key's pitch may fit in an Int though that of the degree that names it doesn't" {
   // Its pitches are 0, 1 and 2 in each period of 4, and its black key has 3.
-  top = Stack(4, 1).scale(3).mode_on(0) else panic("0 is always a note")
+  top = mode_on(Stack(4, 1).scale(3), 0)
   high = Keyboard(top, :black_keys, flats: [0], root_key: 124, root_period: Int.max_value() / 4)
   expect high.pitch(127) == Int.max_value()
   expect high.note(127) == Note { degree: 3 << 61, accidental: :flat }

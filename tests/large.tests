@@ -1,6 +1,7 @@
 // Work or memory that grew with the square of a scale's size would stop these from finishing.
 
 import scales { Keyboard, Notation, Note, Scale, Stack }
+import ./samples { mode_on }
 
 // A golden interval, whose sizes are the Fibonacci numbers.
 fn large_scale() -> Scale {
@@ -20,8 +21,8 @@ test "a large scale has all of its modes" {
 
 test "a long melody in a large scale goes to its child, and is written and read back" {
   scale = large_scale()
-  from = scale.mode_on(0) else panic("0 is always a note")
-  to = scale.children()[0].mode_on(0) else panic("0 is always a note")
+  from = mode_on(scale, 0)
+  to = mode_on(scale.children()[0], 0)
   melody = List.filled_by(50_000, i => Note { degree: 11 * i - scale.size })
 
   notation = Notation.lettered(to)
@@ -39,9 +40,9 @@ test "a whole large scale goes from its brightest mode to its darkest with no of
 }
 
 test "a long melody in a large scale goes to finer divisions, and is fitted and played back" {
-  from = large_scale().mode_on(0) else panic("0 is always a note")
+  from = mode_on(large_scale(), 0)
   finer = Stack(divisions: 1_346_269 << 40, interval: 832_040 << 40).scale(from.scale.size)
-  to = finer.mode_on(0) else panic("0 is always a note")
+  to = mode_on(finer, 0)
   melody = List.filled_by(50_000, i => Note { degree: 11 * i - from.scale.size })
   expect from.translate(melody, to) == melody
   expect to.fit(melody.map(note => Note { ..note, offset: -1 }), from) == melody
@@ -54,14 +55,14 @@ test "a long melody in a large scale goes to finer divisions, and is fitted and 
 test "a mode is found among half a million, which gives its place by brightness" {
   scale = large_scale().stack.scale(514_229)
   modes = scale.modes()
-  darkest = scale.mode_on(modes[scale.size - 1].root()) else panic("a root is a note")
+  darkest = mode_on(scale, modes[scale.size - 1].root())
   expect modes.find(darkest) == scale.size - 1
 }
 
 // Each call is made once for every mode, so none of them has time to go through the notes.
 test "a call that lists no notes is quick for every mode of a large scale" {
   scale = large_scale()
-  others = scale.notes()[..4].map(root => scale.mode_on(root) else panic("it's a note"))
+  others = scale.notes()[..4].map(root => mode_on(scale, root))
   for mode in scale.modes() {
     for other in others { expect (mode == other) == (mode.root() == other.root()) }
 
@@ -74,7 +75,7 @@ test "a call that lists no notes is quick for every mode of a large scale" {
 
 test "a mode with more notes than there are keys is laid out, played and written in full" {
   scale = large_scale()
-  mode = scale.mode_on(0) else panic("0 is always a note")
+  mode = mode_on(scale, 0)
   steps = mode.steps()
   flats = List.filled_by(scale.size - 1, i => i + 1).filter(i => steps[i - 1] == scale.large_step)
   keyboard = Keyboard(mode, :black_keys, flats)

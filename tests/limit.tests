@@ -1,7 +1,6 @@
 // The limit of 1,000,000 on a list of notes, modes or scales.
 
 import scales { Stack }
-import ./samples { refusal }
 
 const too_many = "there are too many to list, since the limit is 1,000,000"
 
@@ -18,9 +17,9 @@ test "a scale at the limit lists all of its notes and modes" {
 
 test "a larger scale's notes and modes are refused, even on a root that isn't a note" {
   scale = ones().scale(each(1_000_001, 1 << 60))
-  expect refusal(() => scale.notes()) == too_many
-  expect refusal(() => scale.modes()) == too_many
-  expect refusal(() => scale.mode_on(each(0, -1))) == too_many
+  expect scale.notes() fails e and "{e}" == too_many
+  expect scale.modes() fails e and "{e}" == too_many
+  expect scale.mode_on(each(0, -1)) fails e and "{e}" == too_many
 }
 
 test "a huge scale still has its steps, its evenness and its place in the tree" {
@@ -38,7 +37,7 @@ test "the limit is on a family's members, and not on their size" {
 }
 
 test "a larger family is refused" {
-  expect refusal(() => ones().family(each(1_000_002, Int.max_value()))) == too_many
+  expect ones().family(each(1_000_002, Int.max_value())) fails e and "{e}" == too_many
 }
 
 test "a scale at the limit lists all of its children" {
@@ -47,8 +46,8 @@ test "a scale at the limit lists all of its children" {
 }
 
 test "more children than that are refused" {
-  expect refusal(() => Stack(2_000_005, 2).scale(1_000_003).children()) == too_many
-  expect refusal(() => Stack((1 << 61) + 1, 2).scale((1 << 60) + 1).children()) == too_many
+  expect Stack(2_000_005, 2).scale(1_000_003).children() fails e and "{e}" == too_many
+  expect Stack((1 << 61) + 1, 2).scale((1 << 60) + 1).children() fails e and "{e}" == too_many
 }
 
 test "the limit is exact for a family whose sizes skip, or that ends in many children" {
@@ -57,20 +56,20 @@ test "the limit is exact for a family whose sizes skip, or that ends in many chi
   largest = 600_001 + 400_000 * 600_000
   expect runs.family(largest + 599_999).last()?.size == largest
   expect runs.family(largest).size == 1_000_000
-  expect refusal(() => runs.family(largest + 600_000)) == too_many
+  expect runs.family(largest + 600_000) fails e and "{e}" == too_many
 
   // Every size has two steps here, and those past half of the period are one scale's children.
   expect Stack(1_000_001, 2).family(Int.max_value()).size == 999_999
   expect Stack(1_000_003, 2).family(1_000_001).size == 1_000_000
-  expect refusal(() => Stack(1_000_003, 2).family(Int.max_value())) == too_many
+  expect Stack(1_000_003, 2).family(Int.max_value()) fails e and "{e}" == too_many
 }
 
 // Listing even the first million each time would stop this from finishing.
 test "a refusal comes at once" {
   halves = Stack((1 << 61) + 1, 2).scale((1 << 60) + 1)
   for _ in 0..20_000 {
-    expect refusal(() => halves.notes()) == too_many
-    expect refusal(() => halves.children()) == too_many
-    expect refusal(() => halves.stack.family(Int.max_value())) == too_many
+    expect halves.notes() fails e and "{e}" == too_many
+    expect halves.children() fails e and "{e}" == too_many
+    expect halves.stack.family(Int.max_value()) fails e and "{e}" == too_many
   }
 }

@@ -20,16 +20,6 @@ pub fn steps(pitches: [Int], period: Int) -> List<Int> {
 // Returns the different values, smallest first.
 pub fn kinds(values: [Int]) -> List<Int> { Set.of(values).keys().sorted() }
 
-// Returns every interval and period, up to a period.
-pub fn small_stacks(max_period: Int) -> List<(Int, Int)> {
-  var pairs = List<(Int, Int)>()
-  for period in 2..=max_period {
-    for interval in 1..period { pairs.push((interval, period)) }
-  }
-
-  pairs
-}
-
 // Returns the notes as they're heard from one of them.
 pub fn from_root(pitches: [Int], root: Int, period: Int) -> List<Int> {
   pitches.map(pitch => (pitch - root).floor_mod(period)).sorted()

@@ -7,9 +7,11 @@ import ./model
 // is mistaken for the other.
 pub fn small_stacks(max_period: Int) -> List<Stack> {
   var stacks = List<Stack>()
-  for (interval, period) in model.small_stacks(max_period) {
-    stacks.push(Stack(period, interval))
-    if period != 12 { stacks.push(Stack(12, interval, period)) }
+  for period in 2..=max_period {
+    for interval in 1..period {
+      stacks.push(Stack(period, interval))
+      if period != 12 { stacks.push(Stack(12, interval, period)) }
+    }
   }
 
   stacks
@@ -23,15 +25,23 @@ pub fn small_modes(max_period: Int) -> List<Mode> {
   small_scales(max_period).flat_map(scale => scale.modes())
 }
 
+// For a root that has to be one of the scale's notes, as 0 always is.
+pub fn mode_on(scale: Scale, root: Int) -> Mode {
+  scale.mode_on(root) else panic("{root} isn't a note of {scale}")
+}
+
+pub fn mode_with(stack: Stack, pattern: Str) -> Mode {
+  modes = stack.scale(pattern.size).modes()
+  modes.first_where(mode => mode.pattern() == pattern) else panic("there's no such mode")
+}
+
 // The major scale, in a tuning with this fifth.
 pub fn major(divisions: Int, fifth: Int) -> Mode { Stack(divisions, fifth).scale(7).modes()[1] }
 
 pub fn a_minor() -> Mode { mode_with(Stack(12, 7), "LsLLsLL") }
 
 // The notes C, D, E, G and A.
-pub fn pentatonic() -> Mode {
-  Stack(12, 7).scale(5).mode_on(0) else panic("0 is always a note")
-}
+pub fn pentatonic() -> Mode { mode_on(Stack(12, 7).scale(5), 0) }
 
 pub fn plain(degrees: [Int]) -> List<Note> { degrees.map(degree => Note { degree }) }
 
@@ -96,14 +106,3 @@ pub fn as_note(found: model.Spelling) -> Note {
 
 // Interval 15 in 41 divisions, with a period of 65 that's near a twelfth.
 pub fn nine_in_a_twelfth() -> Mode { Stack(41, 15, period: 65).scale(9).modes()[0] }
-
-pub fn mode_with(stack: Stack, pattern: Str) -> Mode {
-  modes = stack.scale(pattern.size).modes()
-  modes.first_where(mode => mode.pattern() == pattern) else panic("there's no such mode")
-}
-
-// The words that a call is refused in.
-pub fn refusal<T, E: Shown>(call: fn() -> T fails E) -> Text {
-  _ = call() catch e { return "{e}" }
-  "it isn't refused"
-}

@@ -1,5 +1,5 @@
 import scales { Keyboard, Layout, MidiKey, Stack }
-import ./samples { major, nine_in_a_twelfth, small_modes }
+import ./samples { major, mode_on, nine_in_a_twelfth, small_modes }
 import ./synthesizer
 
 fn lines(text: Str) -> Text { text.replace("/", "\n") }
@@ -30,20 +30,21 @@ test "the scale ends with the period, which needn't be an octave" {
   expect keyboard.kbm() == lines("9/0/127/48/48/220.000000/9/0/1/2/3/4/5/6/7/8/")
 }
 
-fn two_notes(stack: Stack) -> Text { Keyboard(stack.scale(2).modes()[0], root_period: 4).scl() }
+fn two_note_scl(stack: Stack) -> Text { Keyboard(stack.scale(2).modes()[0], root_period: 4).scl() }
 
 test "half of a millionth of a cent goes up" {
-  expect two_notes(Stack(2048, 1199)) == lines("1L 1s in 2048 divisions/2/702.539063/1200.000000/")
+  expect two_note_scl(Stack(2048, 1199))
+    == lines("1L 1s in 2048 divisions/2/702.539063/1200.000000/")
 }
 
 test "cents are rounded from their exact value, which an F64 can't hold" {
-  expect two_notes(Stack(1 << 56, (1199 << 45) - 1)).lines()[2] == "702.539062"
-  expect two_notes(Stack(1 << 56, (1 << 56) - 1)).lines()[2] == "1200.000000"
-  expect two_notes(Stack(Int.max_value(), 1, period: 3)).lines()[2] == "0.000000"
+  expect two_note_scl(Stack(1 << 56, (1199 << 45) - 1)).lines()[2] == "702.539062"
+  expect two_note_scl(Stack(1 << 56, (1 << 56) - 1)).lines()[2] == "1200.000000"
+  expect two_note_scl(Stack(Int.max_value(), 1, period: 3)).lines()[2] == "0.000000"
 }
 
 test "a scale covers a whole period, however far beyond the keyboard's ends that is" {
-  mode = Stack(1, 1, period: Int.max_value()).scale(200).mode_on(0) else panic("0 is always a note")
+  mode = mode_on(Stack(1, 1, period: Int.max_value()).scale(200), 0)
   scale = Keyboard(mode, :black_keys, root_key: 0, root_period: 0).scl()
   expect scale.lines()[..3].join("/") == "1L 199s in 1 divisions/201/1200.000000"
   expect scale.lines()[201..].join("/")
@@ -52,7 +53,7 @@ test "a scale covers a whole period, however far beyond the keyboard's ends that
 
 // This takes in more than the audible keys, since a keyboard's ends have the most rounding.
 fn expect_in_tune(keyboard: Keyboard) {
-  for key, hertz in synthesizer.tune(keyboard.scl(), keyboard.kbm()) {
+  for key, hertz in synthesizer.load(keyboard.scl(), keyboard.kbm()) {
     wanted = keyboard.frequency(key)
     if 1e-100 < wanted < 1e100 { expect (1200.0 * (hertz / wanted).log2()).abs() <= 0.001 }
   }
@@ -72,12 +73,12 @@ test "a synthesizer plays the root's flat in tune, on either side of the root" {
   expect_in_tune(Keyboard(Stack(19, 11).scale(7).modes()[2], :black_keys, flats: [0], root_key: 67))
 }
 
-type Divisions = Int where 3 <= it <= 1 << 40
+type BoundedDivisions = Int where 3 <= it <= 1 << 40
 type Microhertz = Int where 1_000_000 <= it < 100_000_000_000
 
 test "a synthesizer plays any keyboard in tune" (
-  divisions: Divisions,
-  period: Divisions,
+  divisions: BoundedDivisions,
+  period: BoundedDivisions,
   interval: Int,
   layout: Layout,
   root_key: MidiKey,

@@ -2,7 +2,7 @@
 // package's code.
 
 // Returns the frequency of each key from 0 to 127.
-pub fn tune(scl: Str, kbm: Str) -> List<F64> {
+pub fn load(scl: Str, kbm: Str) -> List<F64> {
   (scale, mapping) = (scl.lines(), kbm.lines())
 
   // Degree 0 isn't listed, and the last degree is the one at which the scale repeats.

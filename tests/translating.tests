@@ -4,18 +4,13 @@ import scales {
   Accidental, DifferentDivisions, Mode, Notation, Note, OutOfRange, Prefer, Scale, Stack,
 }
 import ./samples {
-  at_pitch, extreme_modes, finest_major, major, mixed_modes, pentatonic, plain, simplest_notes,
-  small_modes, small_scales, tune, two_notes,
+  at_pitch, extreme_modes, finest_major, major, mixed_modes, mode_on, mode_with, pentatonic, plain,
+  simplest_notes, small_modes, small_scales, tune, two_notes,
 }
 
 // The brightest mode comes first, so those of fifths run from Lydian and major to Locrian.
 fn seven_modes(divisions: Int, interval: Int) -> List<Mode> {
   Stack(divisions, interval).scale(7).modes()
-}
-
-fn mode_with(pattern: Str, divisions: Int, interval: Int) -> Mode {
-  modes = Stack(divisions, interval).scale(pattern.size).modes()
-  modes.first_where(mode => mode.pattern() == pattern) else panic("the scale has that mode")
 }
 
 // Reads a melody in one mode's letters, and writes its translation in the other's.
@@ -60,7 +55,7 @@ test "a melody goes to a child without accidentals, and comes back as it was" {
   melody = plain([0, 1, 1, -4, 9, 2, -1])
   for mode in small_modes(13) {
     for child in mode.scale.children() {
-      to = child.mode_on(mode.root()) else panic("a child has its parent's notes")
+      to = mode_on(child, mode.root())
       translated = mode.translate(melody, to)
       expect translated.all(note => note.is_plain())
       expect translated.map(note => to.pitch(note)) == melody.map(note => mode.pitch(note))
@@ -82,7 +77,7 @@ test "Lydian has a sharp fourth and Locrian a flat fifth, though they sound the 
 
 test "a tie goes toward the note's own degree in a different scale of the same size" {
   // Its pitches are 0, 1, 2, 3, 4, 5 and 6, which fall on or between the major scale's.
-  cluster = Stack(12, 1).scale(7).mode_on(0) else panic("0 is always a note")
+  cluster = mode_on(Stack(12, 1).scale(7), 0)
   melody = [Note { degree: 0, offset: 1 }, Note { degree: 1 }, Note { degree: 3 }]
   expect cluster.translate(melody, major(12, 7), each(Prefer.all)) == [
     Note { degree: 0, accidental: :sharp },
@@ -224,17 +219,17 @@ test "a tune with no quarter tones goes from 24 divisions to 12" {
 }
 
 test "a pitch that the other mode lacks gets one of that mode's accidentals" {
-  expect lettered("C4 D4 E4 F4 G4", mode_with("LsLsLss", 24, 7)) == "A4 B4 C#4 Db4 E4"
+  expect lettered("C4 D4 E4 F4 G4", mode_with(Stack(24, 7), "LsLsLss")) == "A4 B4 C#4 Db4 E4"
 }
 
 test "neither number of divisions has to be a multiple of the other" {
-  to = mode_with("Lssssss", 15, 2)
+  to = mode_with(Stack(15, 2), "Lssssss")
   expect lettered("C4 E4 G#4", to) == "A4 C4 E#4"
   expect major(12, 7).translate(tune("C4 E4 G#4"), to).map(note => to.pitch(note)) == [60, 65, 70]
 }
 
 test "`prefer` settles a tie on the way to another size in other divisions" {
-  to = mode_with("ssLsL", 36, 21)
+  to = mode_with(Stack(36, 21), "ssLsL")
   expect lettered("C0 C#0 D#0 F#0", to) == "A0 A#0 B#0 Db0"
   expect lettered("C0 C#0 D#0 F#0", to, :flats) == "A0 Bb0 Cb0 Db0"
 }
