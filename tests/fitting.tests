@@ -1,7 +1,7 @@
 // Fitting a melody to a mode's own notes, and finding the note that's nearest to one pitch.
 
 import big { Integer }
-import scales { Mode, Notation, Note, OutOfRange, Stack }
+import scales { Mode, Note, OutOfRange, Stack }
 import ./model
 import ./samples {
   a_minor, at_pitch, extreme_modes, finest_major, major, mixed_modes, mode_with, model_pitches,
@@ -26,8 +26,7 @@ test "a tie in cents goes down, on either side of the root" {
 }
 
 test "the periods may differ as well as the divisions" {
-  names = Notation.lettered(nine_in_a_twelfth())
-  melody = "A0 B0 C0 D0 A1".words().map(word => names.read(word))
+  melody = tune("A0 B0 C0 D0 A1", nine_in_a_twelfth(), root: "A")
   expect nine_in_a_twelfth().fit(melody, major(12, 7)) == tune("C0 D0 E0 G0 G1")
 }
 

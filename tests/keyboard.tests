@@ -1,29 +1,22 @@
 // Laying a mode on the keys, and tuning them.
 
-import scales { Keyboard, Layout, NoSuchKey, Notation, Note, Stack }
+import scales { Keyboard, Layout, NoSuchKey, Note, Stack }
 import ./model
 import ./samples {
-  as_note, major, mode_on, mode_with, model_pitches, nine_in_a_twelfth, small_modes, tune,
+  as_note, major, mode_on, mode_with, model_pitches, nine_in_a_twelfth, small_modes, tune, written,
 }
 
-fn names(keyboard: Keyboard, root: Str, keys: [Int]) -> Text {
-  notation = Notation.lettered(keyboard.mode, root)
-  keys.map(key => notation.write(keyboard.note(key))).join(" ")
-}
+fn notes(keyboard: Keyboard, keys: [Int]) -> List<Note> { keys.map(key => keyboard.note(key)) }
 
 fn frequencies(keyboard: Keyboard, keys: [Int]) -> Text {
   keys.map(key => keyboard.frequency(key).to_fixed(3)).join(" ")
-}
-
-fn middle_key(keyboard: Keyboard) -> Text {
-  "{Notation.lettered(keyboard.mode).write(keyboard.note(60))} at {keyboard.pitch(60)}"
 }
 
 // Each key plays the note that the layout and the flats call for.
 
 test "in the plain layout, each key plays the next degree" {
   keyboard = Keyboard(major(12, 7))
-  expect names(keyboard, "C", [59, 60, 61, 67, 69]) == "B3 C4 D4 C5 E5"
+  expect written(notes(keyboard, [59, 60, 61, 67, 69])) == "B3 C4 D4 C5 E5"
   expect frequencies(keyboard, [59, 60, 61, 67, 69]) == "164.814 174.614 195.998 349.228 440.000"
   expect keyboard.keys_per_period() == 7
 }
@@ -36,7 +29,7 @@ test "the root may be on any key and in any period, which needn't be an octave" 
     reference_key: 48,
     reference_frequency: 220.0,
   )
-  expect names(keyboard, "A", [47, 49, 57]) == "I-1 B0 A1"
+  expect written(notes(keyboard, [47, 49, 57]), keyboard.mode, root: "A") == "I-1 B0 A1"
   expect frequencies(keyboard, [47, 49, 57]) == "202.168 260.522 660.185"
   expect keyboard.pitch(57) == 65
 }
@@ -44,7 +37,7 @@ test "the root may be on any key and in any period, which needn't be an octave" 
 test "major in 12 divisions with black keys is a piano" {
   piano = Keyboard(major(12, 7), :black_keys)
   keys = [0, 60, 61, 69, 127]
-  expect names(piano, "C", keys) == "C-1 C4 C#4 A4 G9"
+  expect written(notes(piano, keys)) == "C-1 C4 C#4 A4 G9"
   expect keys.map(key => piano.pitch(key)) == [-12, 48, 49, 57, 115]
   expect frequencies(piano, keys) == "8.176 261.626 277.183 440.000 12543.854"
   expect piano.keys_per_period() == 12
@@ -53,7 +46,7 @@ test "major in 12 divisions with black keys is a piano" {
 test "a listed degree's flat takes the place of a sharp, whatever the list's order and repeats" {
   flats: List<Int> = each([2, 6], [6, 2, 6])
   keyboard = Keyboard(major(31, 18), :black_keys, flats)
-  expect names(keyboard, "C", List.filled_by(13, i => 60 + i))
+  expect written(notes(keyboard, List.filled_by(13, i => 60 + i)))
     == "C4 C#4 D4 Eb4 E4 F4 F#4 G4 G#4 A4 Bb4 B4 C5"
   expect frequencies(keyboard, [60]) == "263.092"
 }
@@ -63,11 +56,11 @@ test "the root's flat is the last key of the period before" {
   expect mode.pattern() == "LLsLLsL"
 
   flat = Keyboard(mode, :black_keys, flats: [0], root_key: 67)
-  expect names(flat, "G", [65, 66, 67, 68, 69, 78]) == "F3 Gb4 G4 G#4 A4 Gb5"
+  expect written(notes(flat, [65, 66, 67, 68, 69, 78]), root: "G") == "F3 Gb4 G4 G#4 A4 Gb5"
   expect [65, 66, 67, 68, 69].map(key => flat.pitch(key)) == [73, 75, 76, 77, 79]
 
   sharp = Keyboard(mode, :black_keys, root_key: 67)
-  expect names(sharp, "G", [66]) == "F#3" and sharp.pitch(66) == 74
+  expect written(notes(sharp, [66]), root: "G") == "F#3" and sharp.pitch(66) == 74
 }
 
 test "every small mode has the model's keys, with no flats, some or all" {
@@ -101,12 +94,14 @@ test "a tune is in its own octave when the period is a quarter of one" {
   (mode, melody) = (mode_with(Stack(12, 1, period: 3), "Ls"), tune("C4 E4 G4 A4"))
   keyboard = Keyboard(mode, :black_keys)
   expect keyboard.play(melody, major(12, 7)) == [60, 64, 67, 69]
-  expect middle_key(keyboard) == "A16 at 48"
+  expect written([keyboard.note(60)], keyboard.mode, root: "A") == "A16"
+  expect keyboard.pitch(60) == 48
   expect keyboard.frequency(60).to_fixed(3) == "261.626"
 
   given = Keyboard(mode, :black_keys, root_period: 4)
   expect given.play(melody, major(12, 7)) == [96, 100, 103, 105]
-  expect middle_key(given) == "A4 at 12"
+  expect written([given.note(60)], given.mode, root: "A") == "A4"
+  expect given.pitch(60) == 12
   expect given.scl() == keyboard.scl() and given.kbm() == keyboard.kbm()
   for key in 0..128 { expect given.frequency(key) == keyboard.frequency(key) }
 }
@@ -114,7 +109,8 @@ test "a tune is in its own octave when the period is a quarter of one" {
 test "a tune's nearest keys are near the middle when the period is half an octave" {
   keyboard = Keyboard(mode_with(Stack(22, 2, period: 11), "Lssss"), :black_keys)
   expect keyboard.play(tune("C4 E4 G4 A4"), major(12, 7), :nearest) == [60, 64, 67, 69]
-  expect middle_key(keyboard) == "A8 at 88"
+  expect written([keyboard.note(60)], keyboard.mode, root: "A") == "A8"
+  expect keyboard.pitch(60) == 88
   expect keyboard.frequency(60).to_fixed(3) == "265.780"
 }
 
@@ -122,17 +118,22 @@ test "the root is above four octaves if that one is nearer" {
   expect nine_in_a_twelfth().pattern() == "LsLsLsLss"
   keyboard = Keyboard(nine_in_a_twelfth(), :black_keys)
   expect keyboard.play(tune("C4 E4 G4 A4"), major(12, 7), :nearest) == [54, 57, 59, 60]
-  expect middle_key(keyboard) == "A3 at 195"
+  expect written([keyboard.note(60)], keyboard.mode, root: "A") == "A3"
+  expect keyboard.pitch(60) == 195
 }
 
 test "the lower of two roots that are equally near is taken" {
   mode = mode_with(Stack(12, 7, period: 32), "LLLLs")
-  expect middle_key(Keyboard(mode, :black_keys)) == "A1 at 32"
+  keyboard = Keyboard(mode, :black_keys)
+  expect written([keyboard.note(60)], keyboard.mode, root: "A") == "A1"
+  expect keyboard.pitch(60) == 32
 }
 
 test "a slightly stretched octave still has period 4" {
   mode = mode_with(Stack(1200, 702, period: 1201), "LLLsLLs")
-  expect middle_key(Keyboard(mode, :black_keys)) == "A4 at 4804"
+  keyboard = Keyboard(mode, :black_keys)
+  expect written([keyboard.note(60)], keyboard.mode, root: "A") == "A4"
+  expect keyboard.pitch(60) == 4804
 }
 
 test "a keyboard is refused if four octaves are too high, unless a period is given" {

@@ -1,6 +1,6 @@
 // Finding the keys that play a melody.
 
-import scales { KeyChoice, Keyboard, Layout, Mode, Notation, Note, Stack, Unplayable }
+import scales { KeyChoice, Keyboard, Layout, Mode, Note, Stack, Unplayable }
 import ./samples { a_minor, at_pitch, finest_major, major, mixed_modes, small_modes, tune }
 
 fn piano() -> Keyboard { Keyboard(major(12, 7), :black_keys) }
@@ -33,21 +33,16 @@ test "an empty melody takes no keys, in any divisions" {
   expect meantone([2, 6]).play([], major(12, 7), each(KeyChoice.all)).is_empty()
 }
 
-fn in_a_minor(text: Str) -> List<Note> {
-  notation = Notation.lettered(a_minor(), root: "A")
-  text.words().map(word => notation.read(word))
-}
-
 test "a tune that's lettered from A starts on the other mode's root" {
-  melody = in_a_minor("A4 B4 C4")
+  melody = tune("A4 B4 C4", root: "A")
   expect a_minor().translate(melody, major(12, 7)) == tune("C4 D4 Eb4")
   expect Keyboard(major(12, 7), :black_keys).play(melody, a_minor()) == [60, 62, 63]
 }
 
 test "with minor's root on key 69, a tune is in A minor, and its periods begin at A" {
   keyboard = Keyboard(a_minor(), :black_keys, root_key: 69)
-  expect keyboard.play(in_a_minor("A4 B4 C4"), a_minor()) == [69, 71, 72]
-  expect keyboard.play(in_a_minor("A4 B4 C5"), a_minor()) == [69, 71, 84]
+  expect keyboard.play(tune("A4 B4 C4", root: "A"), a_minor()) == [69, 71, 72]
+  expect keyboard.play(tune("A4 B4 C5", root: "A"), a_minor()) == [69, 71, 84]
 }
 
 // A note between two keys is refused, or takes the nearer.

@@ -45,10 +45,17 @@ pub fn pentatonic() -> Mode { mode_on(Stack(12, 7).scale(5), 0) }
 
 pub fn plain(degrees: [Int]) -> List<Note> { degrees.map(degree => Note { degree }) }
 
-// Reads a melody that's lettered from C. Any major mode gives these names the same Notes.
-pub fn tune(text: Str) -> List<Note> {
-  notation = Notation.lettered(major(12, 7), root: "C")
+// Reads a melody in a mode's letters. Only the mode's size matters, so the default suits any mode
+// of seven notes.
+pub fn tune(text: Str, mode: Mode = major(12, 7), root: Str = "C") -> List<Note> {
+  notation = Notation.lettered(mode, root)
   text.words().map(word => notation.read(word))
+}
+
+// Writes a melody as `tune` reads it.
+pub fn written(melody: [Note], mode: Mode = major(12, 7), root: Str = "C") -> Text {
+  notation = Notation.lettered(mode, root)
+  melody.map(note => notation.write(note)).join(" ")
 }
 
 // A note that has this pitch in any mode.

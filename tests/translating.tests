@@ -1,29 +1,14 @@
 // Translating a melody, which spells the same sounds in another mode.
 
-import scales {
-  Accidental, DifferentDivisions, Mode, Notation, Note, OutOfRange, Prefer, Scale, Stack,
-}
+import scales { Accidental, DifferentDivisions, Mode, Note, OutOfRange, Prefer, Scale, Stack }
 import ./samples {
   at_pitch, extreme_modes, finest_major, major, mixed_modes, mode_on, mode_with, pentatonic, plain,
-  simplest_notes, small_modes, small_scales, tune, two_notes,
+  simplest_notes, small_modes, small_scales, tune, two_notes, written,
 }
 
 // The brightest mode comes first, so those of fifths run from Lydian and major to Locrian.
 fn seven_modes(divisions: Int, interval: Int) -> List<Mode> {
   Stack(divisions, interval).scale(7).modes()
-}
-
-// Reads a melody in one mode's letters, and writes its translation in the other's.
-fn translated(text: Str, from: Mode, to: Mode, root: Str = "C", prefer: Prefer = :sharps) -> Text {
-  (source, target) = (Notation.lettered(from, root), Notation.lettered(to, root))
-  melody = text.words().map(word => source.read(word))
-  from.translate(melody, to, prefer).map(note => target.write(note)).join(" ")
-}
-
-// Translates from major in 12 divisions, and writes the result in letters from A.
-fn lettered(text: Str, to: Mode, prefer: Prefer = :sharps) -> Text {
-  names = Notation.lettered(to)
-  major(12, 7).translate(tune(text), to, prefer).map(note => names.write(note)).join(" ")
 }
 
 // Between scales of different sizes, a note is spelled as its bare pitch is.
@@ -88,47 +73,46 @@ test "a tie goes toward the note's own degree in a different scale of the same s
 
 test "a scale keeps its seven letters where a sharp is wider than the small step" {
   modes = seven_modes(19, 6)
-  scale = "A0 B0 C0 D0 E0 F0 G0"
-  expect translated(scale, modes[0], modes[6], root: "A") == "A0 B#0 C#0 D#0 E#0 F#0 G#0"
-  expect translated(scale, modes[6], modes[0], root: "A") == "A0 Bb0 Cb0 Db0 Eb0 Fb0 Gb0"
+  scale = tune("A0 B0 C0 D0 E0 F0 G0", root: "A")
+  expect written(modes[0].translate(scale, modes[6]), root: "A") == "A0 B#0 C#0 D#0 E#0 F#0 G#0"
+  expect written(modes[6].translate(scale, modes[0]), root: "A") == "A0 Bb0 Cb0 Db0 Eb0 Fb0 Gb0"
 }
 
 test "Lydian and Locrian need no offsets for each other's notes in 22 divisions" {
   modes = seven_modes(22, 13)
-  scale = "C4 D4 E4 F4 G4 A4 B4"
-  expect translated(scale, modes[0], modes[6]) == "C4 D#4 E#4 F#4 G#4 A#4 B#4"
-  expect translated(scale, modes[6], modes[0]) == "C4 Db4 Eb4 Fb4 Gb4 Ab4 Bb4"
+  scale = tune("C4 D4 E4 F4 G4 A4 B4")
+  expect written(modes[0].translate(scale, modes[6])) == "C4 D#4 E#4 F#4 G#4 A#4 B#4"
+  expect written(modes[6].translate(scale, modes[0])) == "C4 Db4 Eb4 Fb4 Gb4 Ab4 Bb4"
 }
 
 test "an accidental that passes the next degree comes back from its own mode as it was" {
   major = seven_modes(22, 13)[1]
-  expect translated("E#4 Fb4 B#3 Cb4", major, major) == "E#4 Fb4 B#3 Cb4"
+  expect written(major.translate(tune("E#4 Fb4 B#3 Cb4"), major)) == "E#4 Fb4 B#3 Cb4"
 
   // A bare pitch has no degree of its own.
-  names = Notation.lettered(major, root: "C")
-  expect major.pitch(names.read("E#4")) == 99
-  expect names.write(major.spell(99)) == "F#4-1"
+  expect major.pitch(tune("E#4")[0]) == 99
+  expect written([major.spell(99)]) == "F#4-1"
 }
 
 test "of two spellings that are as simple, the one nearer to the note's own degree wins" {
   // Ab4 has the same pitch.
   modes = seven_modes(17, 10)
-  expect translated("F4", modes[0], modes[6], prefer: each(Prefer.all)) == "F#4"
+  expect written(modes[0].translate(tune("F4"), modes[6], each(Prefer.all))) == "F#4"
 }
 
 test "only a note's own degree is tried beyond the two next to its pitch" {
   // C4+1 and B#3 have the same pitch.
   major = seven_modes(53, 31)[1]
-  expect translated("C4+1 B#3 B#3+1 C4+5", major, major) == "C4+1 B#3 B#3+1 C#4"
+  expect written(major.translate(tune("C4+1 B#3 B#3+1 C4+5"), major)) == "C4+1 B#3 B#3+1 C#4"
 }
 
 test "fewer accidentals beat the note's own degree" {
   modes = seven_modes(12, 7)
-  expect translated("E#4 C##4 C#4 Db4", modes[1], modes[1]) == "F4 D4 C#4 Db4"
-  expect translated("F4", modes[0], modes[6]) == "G4"
+  expect written(modes[1].translate(tune("E#4 C##4 C#4 Db4"), modes[1])) == "F4 D4 C#4 Db4"
+  expect written(modes[0].translate(tune("F4"), modes[6])) == "G4"
 
   major = seven_modes(19, 11)[1]
-  expect translated("C##4", major, major) == "Db4"
+  expect written(major.translate(tune("C##4"), major)) == "Db4"
 }
 
 test "an own degree that's too far from its pitch for any offset is passed over" {
@@ -219,19 +203,21 @@ test "a tune with no quarter tones goes from 24 divisions to 12" {
 }
 
 test "a pitch that the other mode lacks gets one of that mode's accidentals" {
-  expect lettered("C4 D4 E4 F4 G4", mode_with(Stack(24, 7), "LsLsLss")) == "A4 B4 C#4 Db4 E4"
+  translated = major(12, 7).translate(tune("C4 D4 E4 F4 G4"), mode_with(Stack(24, 7), "LsLsLss"))
+  expect written(translated, root: "A") == "A4 B4 C#4 Db4 E4"
 }
 
 test "neither number of divisions has to be a multiple of the other" {
   to = mode_with(Stack(15, 2), "Lssssss")
-  expect lettered("C4 E4 G#4", to) == "A4 C4 E#4"
-  expect major(12, 7).translate(tune("C4 E4 G#4"), to).map(note => to.pitch(note)) == [60, 65, 70]
+  translated = major(12, 7).translate(tune("C4 E4 G#4"), to)
+  expect written(translated, root: "A") == "A4 C4 E#4"
+  expect translated.map(note => to.pitch(note)) == [60, 65, 70]
 }
 
 test "`prefer` settles a tie on the way to another size in other divisions" {
-  to = mode_with(Stack(36, 21), "ssLsL")
-  expect lettered("C0 C#0 D#0 F#0", to) == "A0 A#0 B#0 Db0"
-  expect lettered("C0 C#0 D#0 F#0", to, :flats) == "A0 Bb0 Cb0 Db0"
+  (melody, to) = (tune("C0 C#0 D#0 F#0"), mode_with(Stack(36, 21), "ssLsL"))
+  expect written(major(12, 7).translate(melody, to), to, root: "A") == "A0 A#0 B#0 Db0"
+  expect written(major(12, 7).translate(melody, to, :flats), to, root: "A") == "A0 Bb0 Cb0 Db0"
 }
 
 test "a note goes to the finest divisions and back" {
