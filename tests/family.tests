@@ -17,6 +17,19 @@ test "a nearly pure fifth gives the sizes that tuners know" {
     == [2, 3, 5, 7, 12, 17, 29, 41, 53]
 }
 
+test "a family of minor thirds in 19 divisions skips some sizes, and ends in uneven children" {
+  thirds = Stack(divisions: 19, interval: 5)
+  family = thirds.family(max_size: 19)
+  expect sizes(family) == [2, 3, 4, 7, 11, 15, 16, 17, 18]
+  expect sizes(family.filter(scale => not scale.is_even())) == [16, 17]
+  expect thirds.scale(5) fails :three_steps(5, 4, 1)
+
+  fifteen = thirds.scale(15)
+  expect "{fifteen}" == "4L 11s"
+  expect fifteen.parent()?.size == 11
+  expect sizes(fifteen.children()) == [16, 17, 18]
+}
+
 test "a family may be empty" {
   expect Stack(divisions: 12, interval: 6).family(max_size: 100).is_empty()
   expect Stack(divisions: 12, interval: 7).family(each(1, 0, Int.min_value())).is_empty()

@@ -5,7 +5,7 @@ import scales { Mode, Note, OutOfRange, Stack }
 import ./model
 import ./samples {
   a_minor, at_pitch, extreme_modes, finest_major, major, mixed_modes, mode_with, model_pitches,
-  nine_in_a_twelfth, pentatonic, plain, small_modes, tune, two_notes,
+  nine_in_a_twelfth, pentatonic, plain, small_modes, tune, two_notes, written,
 }
 
 test "fitting moves a note to the nearest degree, and down on a tie" {
@@ -23,6 +23,13 @@ test "a tie in cents goes down, on either side of the root" {
 
   // These are midway between E and F, which are one division apart in 12.
   expect major(24, 14).fit(tune("E4+1 E-1+1"), major(12, 7)) == tune("E4 E-1")
+}
+
+test "two notes may take the same degree" {
+  to = mode_with(Stack(22, 3), "ssLssss")
+  melody = major(12, 7).fit(tune("C4 D4 E4 F4 F#4 G4 A4 B4"), to)
+  expect written(melody, root: "A") == "A4 B4 C4 D4 D4 E4 F4 G4"
+  expect melody.map(note => to.pitch(note)) == [88, 91, 94, 98, 98, 101, 104, 107]
 }
 
 test "the periods may differ as well as the divisions" {

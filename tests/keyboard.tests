@@ -3,7 +3,8 @@
 import scales { Keyboard, Layout, NoSuchKey, Note, Stack }
 import ./model
 import ./samples {
-  as_note, major, mode_on, mode_with, model_pitches, nine_in_a_twelfth, small_modes, tune, written,
+  as_note, major, mode_on, mode_with, model_pitches, nine_in_a_twelfth, quarter_octave_keyboard,
+  small_modes, tune, written,
 }
 
 fn notes(keyboard: Keyboard, keys: [Int]) -> List<Note> { keys.map(key => keyboard.note(key)) }
@@ -136,6 +137,13 @@ test "a slightly stretched octave still has period 4" {
   expect keyboard.pitch(60) == 4804
 }
 
+test "the root that's nearest to four octaves may be on key 0, with the next root's flat" {
+  (keyboard, keys) = (quarter_octave_keyboard(), [0, 1, 2, 3])
+  expect written(notes(keyboard, keys), keyboard.mode, root: "A") == "A16 B16 Ab17 A17"
+  expect keys.map(key => keyboard.pitch(key)) == [64, 65, 66, 68]
+  expect frequencies(keyboard, keys) == "215.269 224.800 234.753 256.000"
+}
+
 test "a keyboard is refused if four octaves are too high, unless a period is given" {
   mode = mode_with(Stack(Int.max_value(), 1, period: 3), "Ls")
   expect Keyboard(mode, :black_keys) fails :pitch_out_of_range(0)
@@ -214,6 +222,13 @@ test "of several faults, the one that NOTES.md lists first is given" {
   expect Keyboard(mode, :plain, [2], 60, far, -1, 0.5) fails :bad_reference_key(-1)
   expect Keyboard(mode, :plain, [2], 60, far, 69, 0.5) fails :bad_reference_frequency
   expect Keyboard(mode, :plain, [2], 60, far) fails :no_black_key_below(2)
+}
+
+test "the first bad flat in the list is given, before any pitch that's out of range" {
+  mode = mode_with(Stack(Int.max_value(), 1, period: 3), "Ls")
+  expect Keyboard(mode, :black_keys, flats: [0, 2]) fails :no_black_key_below(0)
+  expect Keyboard(mode, :black_keys, flats: [2, 0]) fails :no_such_degree(2)
+  expect Keyboard(mode, :black_keys, flats: [1]) fails :pitch_out_of_range(0)
 }
 
 test "a keyboard is refused if its pitches are far beyond an Int" {

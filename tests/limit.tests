@@ -1,6 +1,7 @@
 // The limit of 1,000,000 on a list of notes, modes or scales.
 
-import scales { Stack }
+import scales { Keyboard, Stack }
+import ./samples { written }
 
 const too_many = "there are too many to list, since the limit is 1,000,000"
 
@@ -13,6 +14,16 @@ test "a scale at the limit lists all of its notes and modes" {
   expect scale.modes().size == 1_000_000
   expect scale.mode_on(999_999)?.root() == 999_999
   expect scale.mode_on(-1) is none
+}
+
+test "a mode at the limit has names and a keyboard, though that has more keys than the limit" {
+  mode = Stack(2_000_000, 1).scale(1_000_000).modes()[0]
+  keyboard = Keyboard(mode, :black_keys)
+  expect keyboard.keys_per_period() == 1_000_001
+  expect [60, 61, 62].map(key => keyboard.pitch(key)) == [8_000_000, 9_000_000, 9_000_001]
+  expect keyboard.scl().lines().size == 1_000_003
+  expect keyboard.kbm().lines().size == 1_000_008
+  expect written([mode.spell(-1)], mode, root: "A") == "BDWGN-1"
 }
 
 test "a larger scale's notes and modes are refused, even on a root that isn't a note" {

@@ -1,7 +1,9 @@
 // Finding the keys that play a melody.
 
 import scales { KeyChoice, Keyboard, Layout, Mode, Note, Stack, Unplayable }
-import ./samples { a_minor, at_pitch, finest_major, major, mixed_modes, small_modes, tune }
+import ./samples {
+  a_minor, at_pitch, finest_major, major, mixed_modes, quarter_octave_keyboard, small_modes, tune,
+}
 
 fn piano() -> Keyboard { Keyboard(major(12, 7), :black_keys) }
 
@@ -105,6 +107,14 @@ test "the keyboard's ends go by cents" {
     .play(tune("C-1 G9"), major(53, 31), each(KeyChoice.all)) fails Unplayable.beyond_ends(1)
   expect piano()
     .play(tune("C-1-1"), major(53, 31), each(KeyChoice.all)) fails Unplayable.beyond_ends(0)
+}
+
+test "with the root on key 0, a tune plays from C4 up, and any lower note is beyond the ends" {
+  (keyboard, from) = (quarter_octave_keyboard(), major(12, 7))
+  expect keyboard.play(tune("C4 D#4 F#4"), from) == [0, 3, 6]
+  expect keyboard.play(tune("C4 C#4"), from) fails Unplayable.between_keys(1)
+  expect keyboard.play(tune("C4 C#4"), from, :nearest) == [0, 1]
+  expect keyboard.play(tune("B3 C#4"), from, each(KeyChoice.all)) fails Unplayable.beyond_ends(0)
 }
 
 test "a note that's out of range in either mode's divisions is beyond the ends" {

@@ -1,6 +1,6 @@
 // Scales, modes and notes that several tests use.
 
-import scales { Accidental, Mode, Notation, Note, Scale, Stack }
+import scales { Accidental, Keyboard, Mode, Notation, Note, Scale, Stack }
 import ./model
 
 // Each period comes as an octave, and as that many of 12 divisions, so that a test notices if one
@@ -113,3 +113,15 @@ pub fn as_note(found: model.Spelling) -> Note {
 
 // Interval 15 in 41 divisions, with a period of 65 that's near a twelfth.
 pub fn nine_in_a_twelfth() -> Mode { Stack(41, 15, period: 65).scale(9).modes()[0] }
+
+// Its period is a quarter of an octave, and has three keys. Key 0 is the root, and key 3 the next.
+pub fn quarter_octave_keyboard() -> Keyboard {
+  Keyboard(
+    mode_with(Stack(16, 1, period: 4), "sL"),
+    :black_keys,
+    flats: [0],
+    root_key: 0,
+    reference_key: 3,
+    reference_frequency: 256.0,
+  )
+}

@@ -1,5 +1,5 @@
 import scales { Keyboard, Layout, MidiKey, Stack }
-import ./samples { major, mode_on, nine_in_a_twelfth, small_modes }
+import ./samples { major, mode_on, nine_in_a_twelfth, quarter_octave_keyboard, small_modes }
 import ./synthesizer
 
 fn lines(text: Str) -> Text { text.replace("/", "\n") }
@@ -28,6 +28,12 @@ test "the scale ends with the period, which needn't be an octave" {
   )
 
   expect keyboard.kbm() == lines("9/0/127/48/48/220.000000/9/0/1/2/3/4/5/6/7/8/")
+}
+
+test "a period of a quarter of an octave ends at 300 cents, after the root's flat" {
+  keyboard = quarter_octave_keyboard()
+  expect keyboard.scl() == lines("1L 1s in 16 divisions/3/75.000000/150.000000/300.000000/")
+  expect keyboard.kbm() == lines("3/0/127/0/3/256.000000/3/0/1/2/")
 }
 
 fn two_note_scl(stack: Stack) -> Text { Keyboard(stack.scale(2).modes()[0], root_period: 4).scl() }

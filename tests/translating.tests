@@ -220,6 +220,19 @@ test "`prefer` settles a tie on the way to another size in other divisions" {
   expect written(major(12, 7).translate(melody, to, :flats), to, root: "A") == "A0 Bb0 Cb0 Db0"
 }
 
+test "a note keeps its own degree between 22 divisions and 44, either way" {
+  (coarse, fine) = (major(22, 13), major(44, 26))
+  finer = coarse.translate(tune("E#4 Fb4 C4+1"), fine, each(Prefer.all))
+  expect written(finer) == "E#4 Fb4 Db4"
+  expect finer.map(note => fine.pitch(note)) == [198, 188, 178]
+
+  coarser = fine.translate(tune("E#4 Fb4 C4+2"), coarse)
+  expect written(coarser) == "E#4 Fb4 Db4"
+  expect coarser.map(note => coarse.pitch(note)) == [99, 94, 89]
+  expect fine.translate(tune("E#4 Fb4 C4+1"), coarse) fails e
+    and "{e}" == "a melody in 44 divisions can't keep its pitches in 22"
+}
+
 test "a note goes to the finest divisions and back" {
   translated = major(12, 7).translate(tune("G7"), finest_major())
   expect translated == tune("G7")
