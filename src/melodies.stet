@@ -140,32 +140,6 @@ fn Mode.nearest_to(self, pitch: ExactPitch) -> Note fails OutOfRange {
   Note { degree }
 }
 
-// Spells a pitch from a note's own degree, or from one that's next to the pitch.
-fn Mode.spell_near(self, pitch: Int, own: Int) -> Note {
-  claim never panics
-  claim terminates
-  claim @pitch(result) == pitch
-  claim result.is_plain() == has_pitch(self, pitch)
-  claim is_simplest_near(self, pitch, own, result)
-  claim every other: Note {
-    if other.degree == own and pitch_of(self, other) == pitch { not is_simpler(other, result) }
-  }
-
-  claim if are_within_a_sign(@scale, pitch, pitch_of_degree(self, own)) {
-    result.offset == 0 and -1 <= sharps_in(result.accidental) <= 1
-  }
-
-  below = @degree_at_or_below(pitch)
-  prove every other: Note {
-    if is_spelling(self, pitch, other) { other.degree == below or other.degree == below + 1 }
-  } by {
-    spelling_is_from_a_neighbor(self, pitch, below, other)
-  }
-
-  proof degree_is_a_note(self, own)
-  simplest([@reach(own, pitch), @reach(below, pitch), @reach(below + 1, pitch)], own)
-}
-
 // Refuses a melody that has a note between two of the other mode's divisions.
 fn Mode.check_divisions(self, melody: [Note], other: Mode) fails DifferentDivisions | OutOfRange {
   (from, to) = (@scale.stack.divisions, other.scale.stack.divisions)

@@ -71,15 +71,28 @@ pub fn Mode.spell(self, pitch: Int, prefer: Prefer = :sharps) -> Note {
   }
 
   below = @degree_at_or_below(pitch)
-  prove every other: Note {
-    if is_spelling(self, pitch, other) { other.degree == below or other.degree == below + 1 }
-  } by {
-    spelling_is_from_a_neighbor(self, pitch, below, other)
+  preferred = if prefer == :sharps { below } else { below + 1 }
+  simplest([@reach(below, pitch), @reach(below + 1, pitch)], preferred)
+}
+
+// Spells a pitch from a note's own degree, or from one that's next to the pitch.
+fn Mode.spell_near(self, pitch: Int, own: Int) -> Note {
+  claim never panics
+  claim terminates
+  claim @pitch(result) == pitch
+  claim result.is_plain() == has_pitch(self, pitch)
+  claim is_simplest_near(self, pitch, own, result)
+  claim every other: Note {
+    if other.degree == own and pitch_of(self, other) == pitch { not is_simpler(other, result) }
   }
 
-  above = below + 1
-  preferred = if prefer == :sharps { below } else { above }
-  simplest([@reach(below, pitch), @reach(above, pitch)], preferred)
+  claim if are_within_a_sign(@scale, pitch, pitch_of_degree(self, own)) {
+    result.offset == 0 and -1 <= sharps_in(result.accidental) <= 1
+  }
+
+  proof degree_is_a_note(self, own)
+  below = @degree_at_or_below(pitch)
+  simplest([@reach(own, pitch), @reach(below, pitch), @reach(below + 1, pitch)], own)
 }
 
 // A Note whose offset may not fit in an Int, since its degree may be far from its pitch.
@@ -124,6 +137,7 @@ fn Mode.reach(self, degree: Int, pitch: Int) -> Candidate {
 // The smallest offset wins, then the fewest sharps or flats, and then the degree nearest `toward`.
 fn simplest(candidates: [Candidate], toward: Int) -> Note {
   proved require any one in candidates { magnitude(one.offset) <= Int.max_value() }
+  claim never panics
 
   best = candidates.min_by(one => {
     (one.offset.abs(), one.accidental.chromas.abs(), (i128(one.degree) - toward).abs())
@@ -149,6 +163,14 @@ fn Mode.degree_at_or_below(self, pitch: Int) -> Int {
   claim result < Int.max_value()
   claim @degree_pitch(result) <= pitch < @degree_pitch(result + 1)
   claim (@degree_pitch(result) == pitch) == has_pitch(self, pitch)
+
+  // So only this degree and the next need trying, and an offset from this one fits in an Int.
+  claim pitch - @degree_pitch(result) < @scale.stack.period
+  claim every note: Note {
+    if is_spelling(self, pitch, note) { note.degree == result or note.degree == result + 1 }
+  } by {
+    spelling_is_from_a_neighbor(self, pitch, result, note)
+  }
 
   period = @scale.stack.period
   (periods, height) = (pitch.floor_div(period), pitch.floor_mod(period))
