@@ -73,12 +73,38 @@ pub fn Mode.translate(self, melody: [Note], to: Mode, prefer: Prefer = :sharps) 
     even_modes_are_close(self, to, note.degree)
   }
 
-  @check_divisions(melody, to)
+  pitches = @carry_melody(melody, to)
   if @scale.size == to.scale.size {
-    melody.map(note => to.spell_near(@carry(note, to).whole, note.degree))
+    List.filled_by(melody.size, i => to.spell_near(pitches[i], melody[i].degree))
   } else {
-    melody.map(note => to.spell(@carry(note, to).whole, prefer))
+    pitches.map(pitch => to.spell(pitch, prefer))
   }
+}
+
+// Returns a melody's pitches in the other mode's divisions. It refuses a note that's out of range,
+// and otherwise one that's between two divisions.
+inline fn Mode.carry_melody(self, melody: [Note], to: Mode) -> List<Int>
+    fails DifferentDivisions | OutOfRange {
+  claim succeeds == can_carry(self, melody, to)
+  claim (fails OutOfRange) == any note in melody { not is_in_range(self, note, to) }
+  claim if succeeds { result.size == melody.size }
+  claim if succeeds {
+    every i, note in melody { result[i] * divisions_of(self) == size_of(self, note, to) }
+  }
+
+  var are_whole = true
+  pitches = melody.map(note => {
+    pitch = @carry(note, to)
+    if pitch.part > 0 { are_whole = false }
+    pitch.whole
+  })
+
+  // This waits for the last note, so that one that's out of range is reported wherever it comes.
+  if not are_whole {
+    fail DifferentDivisions { from: @scale.stack.divisions, to: to.scale.stack.divisions }
+  }
+
+  pitches
 }
 
 // Moves each note of a melody to the degree of another mode that's nearest in cents, for an
@@ -138,14 +164,4 @@ fn Mode.nearest_to(self, pitch: ExactPitch) -> Note fails OutOfRange {
   proof nearer_neighbor_is_nearest(self, pitch, below, degree)
   if Int.of(reached) is none { fail OutOfRange {} }
   Note { degree }
-}
-
-// Refuses a melody that has a note between two of the other mode's divisions.
-fn Mode.check_divisions(self, melody: [Note], other: Mode) fails DifferentDivisions | OutOfRange {
-  (from, to) = (@scale.stack.divisions, other.scale.stack.divisions)
-  if from == to { return }
-
-  // Every note is carried first, so one that's out of range is reported wherever it comes.
-  pitches = melody.map(note => @carry(note, other))
-  if pitches.any(pitch => pitch.part > 0) { fail DifferentDivisions { from, to } }
 }
