@@ -25,10 +25,6 @@ pub fn Mode.translate(self, melody: [Note], to: Mode, prefer: Prefer = :sharps) 
 
   claim (fails OutOfRange) == any note in melody { not is_in_range(self, note, to) }
 
-  claim if succeeds and divisions_of(self) == divisions_of(to) {
-    every i, note in melody { to.pitch(result[i]) == @pitch(note) }
-  }
-
   // Between modes of one size, the note's own degree is tried too, and a tie goes toward it.
   claim if succeeds {
     every i, note in melody {
@@ -73,6 +69,12 @@ pub fn Mode.translate(self, melody: [Note], to: Mode, prefer: Prefer = :sharps) 
     even_modes_are_close(self, to, note.degree)
   }
 
+  prove every note in melody {
+    if is_inside(self, to) { has_pitch(to, pitch_of_degree(self, note.degree)) }
+  } by {
+    degree_is_a_note(self, note.degree)
+  }
+
   pitches = @carry_melody(melody, to)
   if @scale.size == to.scale.size {
     List.filled_by(melody.size, i => to.spell_near(pitches[i], melody[i].degree))
@@ -83,13 +85,18 @@ pub fn Mode.translate(self, melody: [Note], to: Mode, prefer: Prefer = :sharps) 
 
 // Returns a melody's pitches in the other mode's divisions. It refuses a note that's out of range,
 // and otherwise one that's between two divisions.
-inline fn Mode.carry_melody(self, melody: [Note], to: Mode) -> List<Int>
+fn Mode.carry_melody(self, melody: [Note], to: Mode) -> List<Int>
     fails DifferentDivisions | OutOfRange {
   claim succeeds == can_carry(self, melody, to)
   claim (fails OutOfRange) == any note in melody { not is_in_range(self, note, to) }
   claim if succeeds { result.size == melody.size }
   claim if succeeds {
     every i, note in melody { result[i] * divisions_of(self) == size_of(self, note, to) }
+  }
+
+  // This follows from the claim above, but saves the proofs about one stack's modes from dividing.
+  claim if succeeds and divisions_of(self) == divisions_of(to) {
+    every i, note in melody { result[i] == pitch_of(self, note) }
   }
 
   var are_whole = true
@@ -122,10 +129,6 @@ pub fn Mode.fit(self, melody: [Note], to: Mode) -> List<Note> fails OutOfRange {
     }
   }
 
-  claim if succeeds and divisions_of(self) == divisions_of(to) {
-    every i, note in melody { result[i] == to.nearest(@pitch(note)) }
-  }
-
   melody.map(note => to.nearest_to(@carry(note, to)))
 }
 
@@ -133,18 +136,8 @@ pub fn Mode.fit(self, melody: [Note], to: Mode) -> List<Note> fails OutOfRange {
 // one's own pitch is out of range, it fails, and doesn't take a farther one.
 pub fn Mode.nearest(self, pitch: Int) -> Note fails OutOfRange {
   claim fails == is_nearest_out_of_range(self, pitch, 1)
-  claim if succeeds { result.is_plain() and @pitch(result) succeeds }
   claim if succeeds {
-    every other: Int {
-      is_as_near(pitch, pitch_of(self, result), pitch_of_degree(self, other))
-    }
-  }
-
-  // Every lower degree is further away, so a tie goes down.
-  claim if succeeds {
-    every other in Int.min_value()..result.degree {
-      not is_as_near(pitch, pitch_of_degree(self, other), pitch_of(self, result))
-    }
+    is_nearest_note(self, pitch, 1, result) and @pitch(result) succeeds
   }
 
   @nearest_to(ExactPitch { whole: pitch })
