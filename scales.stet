@@ -17,6 +17,7 @@ part src/spelling
 part src/notation
 part src/carrying
 part src/melodies
+part src/layout
 part src/keyboard
 part src/playing
 part src/scala

@@ -17,6 +17,33 @@ spec fn is_cycle(mode: Mode, layout: Layout, flats: [Int], cycle: [Note]) -> Boo
     }
 }
 
+// Each key has the note and the pitch that walking from the root key reaches.
+spec fn are_keys(
+  mode: Mode,
+  layout: Layout,
+  flats: [Int],
+  period_number: Int,
+  root_key: Int,
+  notes: [Note],
+  pitches: [Int],
+) -> Bool {
+  notes.size == key_count and pitches.size == key_count and every key in 0..key_count {
+    place = key_place(mode, layout, period_number, key - root_key)
+    is_note_at(mode, flats, place, notes[key]) and pitches[key] == pitch_at(mode, flats, place)
+  }
+}
+
+// The heights are those of the keys from the root up to the next root, which is left out.
+spec fn are_heights(mode: Mode, layout: Layout, flats: [Int], heights: [Int]) -> Bool {
+  heights.size >= 2
+    and heights[0] == 0
+    and key_place(mode, layout, 0, heights.size) == key_place(mode, layout, 1, 0)
+    and every i, height in heights {
+      height == pitch_at(mode, flats, key_place(mode, layout, 0, i))
+        and 0 <= height < mode.scale.stack.period
+    }
+}
+
 proof fn first_period(mode: Mode, degree: Int) {
   require 0 <= degree <= mode.scale.size
   claim pitch_of_degree(mode, degree) == mode.height(degree)
@@ -202,6 +229,33 @@ proof fn degree_has_a_key(
     below = key_place(mode, layout, period, last - 1 - root_key)
     degrees_rise(mode, degree, below.degree)
     degree_has_a_key(mode, layout, flats, period, root_key, notes, last - 1, degree)
+  }
+}
+
+// What a Keyboard claims of its notes and pitches.
+proof fn keys_are_in_order(
+  mode: Mode,
+  layout: Layout,
+  flats: [Int],
+  period_number: Int,
+  root_key: Int,
+  notes: [Note],
+  pitches: [Int],
+) {
+  require are_keys(mode, layout, flats, period_number, root_key, notes, pitches)
+  claim every key in 0..key_count { pitches[key] == pitch_of(mode, notes[key]) }
+  claim every high in 0..key_count {
+    every low in 0..high { pitches[low] < pitches[high] }
+  } by {
+    keys_rise(mode, layout, flats, period_number, low - root_key, high - root_key)
+  }
+
+  claim every degree in Int.min_value()..=Int.max_value() {
+    if pitches[0] <= pitch_of_degree(mode, degree) <= pitches[key_count - 1] {
+      notes.has(Note { degree })
+    }
+  } by {
+    degree_has_a_key(mode, layout, flats, period_number, root_key, notes, key_count - 1, degree)
   }
 }
 

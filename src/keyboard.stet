@@ -1,14 +1,10 @@
-// Lays a mode on the keys of a MIDI keyboard.
+// A mode on the keys of a MIDI keyboard, and what each key plays.
 
 part of scales
 
 const key_count = 128
 
 pub type MidiKey = Int where 0 <= it < key_count
-
-// In the plain layout, each key plays the next degree. With black keys, every large step also has
-// one key inside it, as on a piano.
-pub type Layout = plain | black_keys
 
 // A mode on MIDI keys 0 to 127, in a layout that repeats each period.
 pub type Keyboard {
@@ -85,7 +81,7 @@ pub fn Keyboard.new(
   reference_frequency: F64 = 440.0,
 ) -> Keyboard fails BadKeyboard {
   spec given = old mode
-  spec period = root_period else given.scale.stack.default_root_period()
+  spec period_number = root_period else given.scale.stack.default_root_period()
 
   claim succeeds
     == (0 <= root_key <= 127
@@ -93,7 +89,7 @@ pub fn Keyboard.new(
       and 1.0 <= reference_frequency <= 100_000.0
       and (every degree in flats { can_be_flat(given, layout, degree) })
       and every key in 0..=127 {
-        fits_in_int(pitch_at(given, flats, key_place(given, layout, period, key - root_key)))
+        fits_in_int(pitch_at(given, flats, key_place(given, layout, period_number, key - root_key)))
       })
 
   claim if succeeds {
@@ -105,7 +101,12 @@ pub fn Keyboard.new(
 
   claim if succeeds {
     every key in 0..=127 {
-      is_note_at(given, flats, key_place(given, layout, period, key - root_key), result.notes[key])
+      is_note_at(
+        given,
+        flats,
+        key_place(given, layout, period_number, key - root_key),
+        result.notes[key],
+      )
     }
   }
 
@@ -122,76 +123,15 @@ pub fn Keyboard.new(
       }
   }
 
-  root = MidiKey.of(root_key) else fail :bad_root_key(root_key)
-  reference = MidiKey.of(reference_key) else fail :bad_reference_key(reference_key)
+  if not (0 <= root_key < key_count) { fail :bad_root_key(root_key) }
+  if not (0 <= reference_key < key_count) { fail :bad_reference_key(reference_key) }
   if not (1.0 <= reference_frequency <= 100_000.0) { fail :bad_reference_frequency }
-  for degree in flats {
-    if not (0 <= degree < mode.scale.size) { fail :no_such_degree(degree) }
-    below = (degree - 1).floor_mod(mode.scale.size)
-    if not mode.has_black_key_above(below, layout) { fail :no_black_key_below(degree) }
-  }
+  mode.check_flats(layout, flats)
 
-  cycle = mode.key_cycle(layout, flats)
-  proof cycle_fills_a_period(mode, layout, flats, cycle)
-  heights = cycle.map(note => Int(mode.wide_pitch(note)))
-  home_period = if root_period is some(number) {
-    i128(number)
-  } else {
-    mode.scale.stack.default_root_period()
-  }
-
-  var notes = List<Note>(), pitches = List<Int>()
-  for key in 0..key_count {
-    invariant notes.size == key and pitches.size == key
-    invariant every done in 0..key {
-      is_note_at(mode, flats, key_place(mode, layout, home_period, done - root), notes[done])
-    }
-
-    invariant every done in 0..key {
-      pitches[done] == pitch_at(mode, flats, key_place(mode, layout, home_period, done - root))
-    }
-
-    invariant every done in 0..key {
-      pitches[done]
-        == (home_period + (done - root).floor_div(cycle.size)) * mode.scale.stack.period
-          + heights[(done - root).floor_mod(cycle.size)]
-    }
-
-    proof key_from_cycle(mode, layout, flats, cycle, home_period, key - root)
-    periods = home_period + (key - root).floor_div(cycle.size)
-    within = (key - root).floor_mod(cycle.size)
-    pitch =
-      Int.of(periods * mode.scale.stack.period + heights[within]) else fail :pitch_out_of_range(key)
-
-    degree = Int(periods * mode.scale.size + cycle[within].degree)
-    notes.push(Note { ..cycle[within], degree })
-    pitches.push(pitch)
-  }
-
-  prove every key in 0..key_count { pitches[key] == pitch_of(mode, notes[key]) }
-  prove every high in 0..key_count {
-    every low in 0..high { pitches[low] < pitches[high] }
-  } by {
-    keys_rise(mode, layout, flats, home_period, low - root, high - root)
-  }
-
-  prove every degree: Int {
-    if pitches[0] <= pitch_of_degree(mode, degree) <= pitches[key_count - 1] {
-      notes.has(Note { degree })
-    }
-  } by {
-    degree_has_a_key(mode, layout, flats, home_period, root, notes, key_count - 1, degree)
-  }
-
-  Keyboard {
-    mode,
-    root_key: root,
-    reference_key: reference,
-    reference_frequency,
-    heights,
-    notes,
-    pitches,
-  }
+  Keys { heights, notes, pitches } =
+    mode.lay_out(layout, flats, root_key, mode.scale.stack.period_number(root_period))
+  proof keys_are_in_order(mode, layout, flats, period_number, root_key, notes, pitches)
+  Keyboard { mode, root_key, reference_key, reference_frequency, heights, notes, pitches }
 }
 
 pub fn Keyboard.keys_per_period(self) -> Int { @heights.size }
@@ -219,48 +159,6 @@ pub fn Keyboard.frequency(self, key: Int) -> F64 fails NoSuchKey {
   // hold exactly.
   rise = i128(@pitch(key)) - @pitches[@reference_key]
   @reference_frequency * @mode.scale.stack.ratio(F64(rise))
-}
-
-// The period whose root is nearest to four octaves above pitch 0, or the lower of two that tie. Its
-// number may not fit in an Int.
-fn Stack.default_root_period(self) -> i128 {
-  claim is_nearest_root(self, 4 * @divisions, result * @period)
-
-  (4 * i128(@divisions) + (@period - 1) / 2) / @period
-}
-
-// Returns the notes of one period's keys, from the root up. The last may be the next root's flat.
-fn Mode.key_cycle(self, layout: Layout, flats: [Int]) -> List<Note> {
-  claim is_cycle(self, layout, flats, result)
-
-  listed = Set.of(flats)
-  var cycle = List<Note>()
-  for degree in 0..@scale.size {
-    invariant key_place(self, layout, 0, cycle.size) == Place { degree, is_black: false }
-    invariant every i in 0..cycle.size {
-      is_note_at(self, flats, key_place(self, layout, 0, i), cycle[i])
-        and 0 <= key_place(self, layout, 0, i).degree < degree
-    }
-
-    proof next_place(self, layout, 0, cycle.size)
-    cycle.push(Note { degree })
-    if not @has_black_key_above(degree, layout) { continue }
-    if listed.has((degree + 1) % @scale.size) {
-      cycle.push(Note { degree: degree + 1, accidental: :flat })
-    } else {
-      cycle.push(Note { degree, accidental: :sharp })
-    }
-  }
-
-  cycle
-}
-
-fn Mode.has_black_key_above(self, degree: Int, layout: Layout) -> Bool {
-  require 0 <= degree < @scale.size
-  claim result == has_black_key(self, layout, degree)
-
-  proof first_period(self, degree)
-  layout == :black_keys and @height(degree + 1) - @height(degree) == @scale.large_step
 }
 
 fn midi_key(key: Int) -> MidiKey fails NoSuchKey { MidiKey.of(key) else fail NoSuchKey { key } }
