@@ -188,7 +188,7 @@ A period or a pitch may be any size that an Int holds. Finding a scale doesn't l
 
 No call panics, so no sum overflows and no index is out of range, and no rule is left to a check at run time. But the proofs don't cover memory or time.
 
-src/terms.stet says what the claims mean by a note, a step, a spelling, a size in cents and a key.
+The files in src/terms/ say what the claims mean by a note, a step, a spelling, a written note, a size in cents and a key.
 
 ## What's only tested
 The tests compare every size of every small stack with a plain model, and try generated stacks, the ends of Int's range, a scale of 196,418 notes and lists at the limit. They alone cover:

@@ -21,6 +21,12 @@ part src/layout
 part src/keyboard
 part src/playing
 part src/scala
-part src/terms
+
+// The terms that the claims are written in. They're kept apart from the code that they judge, even
+// where the two look alike, so that one slip can't change both.
+part src/terms/numbers, src/terms/scales, src/terms/spelling, src/terms/notation
+part src/terms/melodies, src/terms/keyboards, src/terms/scala
+
+// The lemmas that only the proofs need.
 part proofs/three_gaps, proofs/family, proofs/modes, proofs/spelling, proofs/notation
 part proofs/evenness, proofs/keyboard, proofs/carrying

@@ -6,45 +6,6 @@ spec fn is_name(name: [u8]) -> Bool {
   every byte in name { not marks.has(byte) }
 }
 
-spec fn name_text(notation: Notation, note: Note) -> [u8] {
-  notation.names[note.degree.floor_mod(notation.names.size)].bytes
-}
-
-spec fn period_text(notation: Notation, note: Note) -> [u8] {
-  signed_decimal(note.degree.floor_div(notation.names.size))
-}
-
-spec fn offset_text(offset: Int) -> [u8] {
-  if offset > 0 {
-    "+" + signed_decimal(offset)
-  } else if offset < 0 {
-    signed_decimal(offset)
-  } else {
-    []
-  }
-}
-
-spec fn is_written(notation: Notation, note: Note, text: [u8]) -> Bool {
-  text
-    == name_text(notation, note)
-      + note.accidental.sign
-      + period_text(notation, note)
-      + offset_text(note.offset)
-}
-
-// The text is the note's name, sign, period and any offset, though a number may have extra zeros.
-spec fn names_note(notation: Notation, text: [u8], note: Note) -> Bool {
-  start = name_text(notation, note) + note.accidental.sign
-  start.is_prefix_of(text) and any period_end in start.size..=text.size {
-    parsed_int(text[start.size..period_end]) == note.degree.floor_div(notation.names.size)
-      and if period_end == text.size {
-        note.offset == 0
-      } else {
-        text[period_end] is '+' | '-' and parsed_int(text[period_end..]) == note.offset
-      }
-  }
-}
-
 proof fn degree_divides(size: Int, periods: Int, within: Int) {
   require 0 <= within < size
 
