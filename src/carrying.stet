@@ -12,7 +12,7 @@ fn Mode.carry(self, note: Note, to: Mode) -> ExactPitch fails OutOfRange {
   claim succeeds == is_in_range(self, note, to)
   claim if succeeds {
     result.parts == divisions_of(self)
-      and result.whole * result.parts + result.part == size_of(self, note, to)
+      and result.whole * result.parts + result.part == exact_height(self, note, to)
   }
 
   claim if succeeds { (result.part == 0) == is_whole_in(self, note, to) }
@@ -25,10 +25,10 @@ fn Mode.carry(self, note: Note, to: Mode) -> ExactPitch fails OutOfRange {
   // Dividing an i128 is slow, and modes that divide the octave alike don't need it.
   if parts == to.scale.stack.divisions { return ExactPitch { whole: pitch, parts } }
 
-  size = i128(pitch) * to.scale.stack.divisions
-  proof range_by_whole(size, parts)
-  whole = Int.of(size.floor_div(parts)) else fail OutOfRange {}
-  exact = ExactPitch { whole, part: Int(size.floor_mod(parts)), parts }
+  height = i128(pitch) * to.scale.stack.divisions
+  proof range_by_whole(height, parts)
+  whole = Int.of(height.floor_div(parts)) else fail OutOfRange {}
+  exact = ExactPitch { whole, part: Int(height.floor_mod(parts)), parts }
   if exact.is_above(Int.max_value()) { fail OutOfRange {} }
   exact
 }

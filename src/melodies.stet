@@ -20,7 +20,9 @@ pub fn Mode.translate(self, melody: [Note], to: Mode, prefer: Prefer = :sharps) 
   claim succeeds == can_carry(self, melody, to)
   claim if succeeds { result.size == melody.size }
   claim if succeeds {
-    every i, note in melody { size_of(to, result[i], self) == size_of(self, note, to) }
+    every i, note in melody {
+      exact_height(to, result[i], self) == exact_height(self, note, to)
+    }
   }
 
   claim (fails OutOfRange) == any note in melody { not is_in_range(self, note, to) }
@@ -91,7 +93,9 @@ fn Mode.carry_melody(self, melody: [Note], to: Mode) -> List<Int>
   claim (fails OutOfRange) == any note in melody { not is_in_range(self, note, to) }
   claim if succeeds { result.size == melody.size }
   claim if succeeds {
-    every i, note in melody { result[i] * divisions_of(self) == size_of(self, note, to) }
+    every i, note in melody {
+      result[i] * divisions_of(self) == exact_height(self, note, to)
+    }
   }
 
   // This follows from the claim above, but saves the proofs about one stack's modes from dividing.
@@ -125,7 +129,7 @@ pub fn Mode.fit(self, melody: [Note], to: Mode) -> List<Note> fails OutOfRange {
 
   claim if succeeds {
     every i, note in melody {
-      is_nearest_note(to, size_of(self, note, to), divisions_of(self), result[i])
+      is_nearest_note(to, exact_height(self, note, to), divisions_of(self), result[i])
     }
   }
 
@@ -144,11 +148,11 @@ pub fn Mode.nearest(self, pitch: Int) -> Note fails OutOfRange {
 }
 
 fn Mode.nearest_to(self, pitch: ExactPitch) -> Note fails OutOfRange {
-  spec size = pitch.whole * pitch.parts + pitch.part
+  spec height = pitch.whole * pitch.parts + pitch.part
 
-  claim fails == is_nearest_out_of_range(self, size, pitch.parts)
+  claim fails == is_nearest_out_of_range(self, height, pitch.parts)
   claim if succeeds {
-    is_nearest_note(self, size, pitch.parts, result) and fits_in_int(pitch_of(self, result))
+    is_nearest_note(self, height, pitch.parts, result) and fits_in_int(pitch_of(self, result))
   }
 
   below = @degree_at_or_below(pitch.whole)

@@ -32,7 +32,7 @@ pub fn Keyboard.play(self, melody: [Note], from: Mode, choice: KeyChoice = :exac
 
   claim if succeeds {
     every i, note in melody {
-      is_nearest_key(self, size_of(from, note, @mode), divisions_of(from), result[i])
+      is_nearest_key(self, exact_height(from, note, @mode), divisions_of(from), result[i])
     }
   }
 
@@ -61,23 +61,23 @@ pub fn Keyboard.play(self, melody: [Note], from: Mode, choice: KeyChoice = :exac
 pub proof fn notes_lead_back(keyboard: Keyboard, key: MidiKey, choice: KeyChoice) {
   claim keyboard.play([keyboard.note(key)], keyboard.mode, choice) == [key]
 
-  // The note has its key's size, and the keys rise, so no other key has that size.
+  // The note has its key's height, and the keys rise, so no other key has that height.
   units = divisions_of(keyboard.mode)
-  size = size_of(keyboard.mode, keyboard.note(key), keyboard.mode)
-  prove size == keyboard.pitches[key] * units
+  height = exact_height(keyboard.mode, keyboard.note(key), keyboard.mode)
+  prove height == keyboard.pitches[key] * units
   prove can_play(keyboard, keyboard.mode, keyboard.note(key), choice)
   prove every other in 0..key_count {
-    if is_nearest_key(keyboard, size, units, other) { other == key }
+    if is_nearest_key(keyboard, height, units, other) { other == key }
   }
 }
 
 // Returns the lower of two keys that are equally near, and none for a pitch beyond the ends.
 fn Keyboard.nearest_key(self, pitch: ExactPitch) -> Int? {
-  spec size = pitch.whole * pitch.parts + pitch.part
+  spec height = pitch.whole * pitch.parts + pitch.part
 
   claim (result is not none)
-    == (@pitches[0] * pitch.parts <= size <= @pitches[key_count - 1] * pitch.parts)
-  claim if result is some(key) { is_nearest_key(self, size, pitch.parts, key) }
+    == (@pitches[0] * pitch.parts <= height <= @pitches[key_count - 1] * pitch.parts)
+  claim if result is some(key) { is_nearest_key(self, height, pitch.parts, key) }
 
   if pitch.whole < @pitches[0] or pitch.is_above(@pitches[key_count - 1]) { return none }
   below = @pitches.partition_point(other => other <= pitch.whole) - 1

@@ -14,7 +14,8 @@ pub spec fn can_be_flat(mode: Mode, layout: Layout, degree: Int) -> Bool {
   0 <= degree < mode.scale.size and has_black_key(mode, layout, degree - 1)
 }
 
-// Walks from the root of a period by this many keys, one at a time. A negative number goes down.
+// Walks from the root of the period with this number by this many keys, one at a time. A negative
+// number of keys goes down.
 pub spec fn key_place(mode: Mode, layout: Layout, period: Int, keys: Int) -> Place {
   decreases magnitude(keys)
   claim if result.is_black { has_black_key(mode, layout, result.degree) }
@@ -72,25 +73,25 @@ pub spec fn is_nearest_root(stack: Stack, target: Int, pitch: Int) -> Bool {
 pub spec fn is_within_ends(keyboard: Keyboard, from: Mode, note: Note) -> Bool {
   fits_in_int(pitch_of(from, note))
     and keyboard.pitches[0] * divisions_of(from)
-      <= size_of(from, note, keyboard.mode)
+      <= exact_height(from, note, keyboard.mode)
       <= keyboard.pitches[127] * divisions_of(from)
 }
 
 pub spec fn can_play(keyboard: Keyboard, from: Mode, note: Note, choice: KeyChoice) -> Bool {
   is_within_ends(keyboard, from, note)
     and (choice == :nearest or any pitch in keyboard.pitches {
-      pitch * divisions_of(from) == size_of(from, note, keyboard.mode)
+      pitch * divisions_of(from) == exact_height(from, note, keyboard.mode)
     })
 }
 
-// No key is nearer to the size, which has this many units to a division, and no lower key is as
+// No key is nearer to the height, which has this many units to a division, and no lower key is as
 // near.
-pub spec fn is_nearest_key(keyboard: Keyboard, size: Int, units: Int, key: Int) -> Bool {
+pub spec fn is_nearest_key(keyboard: Keyboard, height: Int, units: Int, key: Int) -> Bool {
   0 <= key <= 127
     and (every other in keyboard.pitches {
-      is_as_near(size, keyboard.pitches[key] * units, other * units)
+      is_as_near(height, keyboard.pitches[key] * units, other * units)
     })
     and every lower in 0..key {
-      not is_as_near(size, keyboard.pitches[lower] * units, keyboard.pitches[key] * units)
+      not is_as_near(height, keyboard.pitches[lower] * units, keyboard.pitches[key] * units)
     }
 }
