@@ -2,11 +2,16 @@
 
 part of scales
 
-proof fn split_keeps_neighbors(stack: Stack, near: Neighbors) {
-  require are_neighbors(stack, near), near.rise != near.fall
-  claim are_neighbors(stack, near.split(1))
+proof fn split_keeps_neighbors(stack: Stack, near: Neighbors, times: Int) {
+  require are_neighbors(stack, near)
+  require times > 0, times * min(near.rise, near.fall) < max(near.rise, near.fall)
+  claim are_neighbors(stack, near.split(times))
 
-  if near.rise > near.fall { rise_splits(stack, near, 1) } else { fall_splits(stack, near, 1) }
+  if near.rise > near.fall {
+    rise_splits(stack, near, times)
+  } else {
+    fall_splits(stack, near, times)
+  }
 }
 
 proof fn merge_keeps_neighbors(stack: Stack, near: Neighbors) {
@@ -79,7 +84,7 @@ proof fn each_split_passes_a_scale(stack: Stack, near: Neighbors, times: Int) {
 
   scales_are_counted(stack, near, near.full_size())
   if times > 1 {
-    split_keeps_neighbors(stack, near)
+    split_keeps_neighbors(stack, near, 1)
     each_split_passes_a_scale(stack, near.split(1), times - 1)
   }
 }
@@ -93,7 +98,7 @@ proof fn halving_gives_a_child(parent: Scale, size: Int) {
 
   claim has_two_steps(parent.stack, size) and parent.stack.scale(size).parent() == parent
 
-  split_keeps_neighbors(parent.stack, parent.neighbors)
+  split_keeps_neighbors(parent.stack, parent.neighbors, 1)
   two_steps_exactly_when(parent.stack, size, next)
   child = parent.stack.scale(size)
   gaps_are_unique(parent.stack, size, next, child.neighbors)

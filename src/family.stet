@@ -62,7 +62,7 @@ pub fn Stack.family(self, max_size: Int) -> List<Scale> fails TooMany {
     )
     family.append(neighbors.scales(self, max_size))
     if neighbors.rise == neighbors.fall or neighbors.full_size() >= max_size { return family }
-    proof split_keeps_neighbors(self, neighbors)
+    proof split_keeps_neighbors(self, neighbors, 1)
     neighbors = neighbors.split(1)
   }
 }
@@ -72,9 +72,21 @@ fn Stack.family_size(self, max_size: Int) -> Int {
   proved require max_size >= 2
   claim result == two_step_count(self, max_size)
 
-  (neighbors, splits) = Neighbors.at_size(self, max_size)
+  // Each split on the way to that size passes one two-step scale.
+  var neighbors = Neighbors.first(self), passed = 0
+  while neighbors.splits_toward(max_size) is some(times) {
+    invariant are_neighbors(self, neighbors) and neighbors.parent_size() < max_size
+    invariant passed == two_step_count(self, neighbors.parent_size())
+    decreases neighbors.rise + neighbors.fall
+
+    proof split_keeps_neighbors(self, neighbors, times)
+    proof each_split_passes_a_scale(self, neighbors, times)
+    neighbors = neighbors.split(times)
+    passed += times
+  }
+
   proof scales_are_counted(self, neighbors, max_size)
-  splits + neighbors.scale_count(max_size)
+  passed + neighbors.scale_count(max_size)
 }
 
 // Returns none for the two-note scale at the top of the tree.
@@ -127,7 +139,7 @@ pub fn Scale.children(self) -> List<Scale> fails TooMany {
   }
 
   if @neighbors.rise == @neighbors.fall { return [] }
-  proof split_keeps_neighbors(@stack, @neighbors)
+  proof split_keeps_neighbors(@stack, @neighbors, 1)
   next = @neighbors.split(1)
   prove every size in @size + 1..=@size + next.scale_count(@stack.period) {
     if next.rise == next.fall {

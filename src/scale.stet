@@ -53,7 +53,7 @@ pub fn Stack.scale(self, size: Int) -> Scale fails NotTwoSteps {
   claim if fails NotTwoSteps(reason) { is_true_reason(self, size, reason) }
 
   if size < 2 { fail :too_few_notes }
-  (neighbors, _) = Neighbors.at_size(self, size)
+  neighbors = Neighbors.at_size(self, size)
   proof two_steps_exactly_when(self, size, neighbors)
   proof why_not_two_steps(self, size, neighbors)
   Neighbors { rise, fall, .. } = neighbors
@@ -130,36 +130,44 @@ fn Neighbors.split(self, times: Int) -> Neighbors {
   }
 }
 
-// This is Euclid's algorithm on the two gaps, stopped at the size. Once the gaps are equal, the
-// stack has no nearer notes to give. It also returns the number of splits, each of which passes one
-// two-step scale.
-fn Neighbors.at_size(stack: Stack, size: Int) -> (Neighbors, Int) {
-  proved require size >= 2
-  claim are_neighbors_at(stack, size, result.0)
-  claim result.1 == two_step_count(stack, result.0.parent_size())
-
-  var neighbors = Neighbors.first(stack), splits = 0
-  while neighbors.full_size() < size and neighbors.rise != neighbors.fall {
-    invariant are_neighbors(stack, neighbors) and neighbors.above < size and neighbors.below < size
-    invariant splits == two_step_count(stack, neighbors.parent_size())
-    decreases neighbors.rise + neighbors.fall
-
-    Neighbors { above, rise, below, fall } = neighbors
-    (wide, narrow, growth) = if rise > fall { (rise, fall, below) } else { (fall, rise, above) }
-    possible = (wide - 1) / narrow
-    needed = (size - neighbors.full_size()).ceil_div(growth)
-    times = min(possible, needed)
-    prove (times - 1) * growth < size - above - below
-    proof if rise > fall {
-      rise_splits(stack, neighbors, times)
-    } else {
-      fall_splits(stack, neighbors, times)
-    }
-
-    proof each_split_passes_a_scale(stack, neighbors, times)
-    neighbors = neighbors.split(times)
-    splits += times
+// How often to split the wider gap on the way to a size, which is until that size is reached or the
+// gap is no longer the wider. Returns none if these are already the size's neighbors. Once the gaps
+// are equal, the stack has no nearer notes to give.
+fn Neighbors.splits_toward(self, size: Int) -> Int? {
+  claim (result is none) == (size <= @full_size() or @rise == @fall)
+  claim if result is some(times) {
+    times > 0
+      and times * min(@rise, @fall) < max(@rise, @fall)
+      and @split(times).parent_size() < size
   }
 
-  (neighbors, splits)
+  if size <= @full_size() or @rise == @fall { return none }
+  (wide, narrow, growth) = if @rise > @fall {
+    (@rise, @fall, @below)
+  } else {
+    (@fall, @rise, @above)
+  }
+
+  possible = (wide - 1) / narrow
+  needed = (size - @full_size()).ceil_div(growth)
+  times = min(possible, needed)
+  prove (times - 1) * growth < size - @above - @below
+  times
+}
+
+// This is Euclid's algorithm on the two gaps, stopped at the size.
+fn Neighbors.at_size(stack: Stack, size: Int) -> Neighbors {
+  proved require size >= 2
+  claim are_neighbors_at(stack, size, result)
+
+  var neighbors = Neighbors.first(stack)
+  while neighbors.splits_toward(size) is some(times) {
+    invariant are_neighbors(stack, neighbors) and neighbors.parent_size() < size
+    decreases neighbors.rise + neighbors.fall
+
+    proof split_keeps_neighbors(stack, neighbors, times)
+    neighbors = neighbors.split(times)
+  }
+
+  neighbors
 }
