@@ -89,15 +89,18 @@ proof fn each_split_passes_a_scale(stack: Stack, near: Neighbors, times: Int) {
   }
 }
 
+// The next split leaves equal gaps, and this size comes before they fill the period.
+spec fn halves_to(parent: Scale, size: Int) -> Bool {
+  if parent.neighbors.rise == parent.neighbors.fall { return false }
+  next = parent.neighbors.split(1)
+  next.rise == next.fall and parent.size < size < next.full_size()
+}
+
 proof fn halving_gives_a_child(parent: Scale, size: Int) {
-  require parent.neighbors.rise != parent.neighbors.fall
-
-  spec next = parent.neighbors.split(1)
-
-  require next.rise == next.fall, parent.size < size < next.full_size()
-
+  require halves_to(parent, size)
   claim has_two_steps(parent.stack, size) and parent.stack.scale(size).parent() == parent
 
+  next = parent.neighbors.split(1)
   split_keeps_neighbors(parent.stack, parent.neighbors, 1)
   two_steps_exactly_when(parent.stack, size, next)
   child = parent.stack.scale(size)
@@ -105,4 +108,26 @@ proof fn halving_gives_a_child(parent: Scale, size: Int) {
   notes_are_apart(parent.stack, size, next, next.above, child.neighbors.above)
   notes_are_apart(parent.stack, size, next, next.below, child.neighbors.below)
   parent_is_merge(child, parent)
+}
+
+// A scale's children are the scales whose neighbors are its own, split once. If that halves a gap,
+// they have the next sizes in a row.
+proof fn children_come_from_a_split(parent: Scale) {
+  claim every child: Scale { (child.parent() == parent) == is_split_of(child, parent) } by {
+    parent_is_merge(child, parent)
+  }
+
+  claim if parent.neighbors.rise != parent.neighbors.fall {
+    are_neighbors(parent.stack, parent.neighbors.split(1))
+  } by {
+    split_keeps_neighbors(parent.stack, parent.neighbors, 1)
+  }
+
+  claim every size: Int {
+    if halves_to(parent, size) {
+      has_two_steps(parent.stack, size) and parent.stack.scale(size).parent() == parent
+    }
+  } by {
+    halving_gives_a_child(parent, size)
+  }
 }

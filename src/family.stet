@@ -127,39 +127,20 @@ pub fn Scale.children(self) -> List<Scale> fails TooMany {
     every i in 1..result.size { result[i - 1].size < result[i].size }
   }
 
-  // They're only refused if there are more than the limit.
+  // They're only refused if there are more than the limit. A failed call has no list to count, so
+  // this names 1,000,001 of them. Several children only come from halving the large steps, one more
+  // each time, so they're the scales of the next sizes in a row.
   claim if fails {
     every size in @size + 1..=@size + 1_000_001 {
       has_two_steps(@stack, size) and @stack.scale(size).parent() == self
     }
   }
 
-  prove every child: Scale { (child.parent() == self) == is_split_of(child, self) } by {
-    parent_is_merge(child, self)
-  }
-
+  proof children_come_from_a_split(self)
   if @neighbors.rise == @neighbors.fall { return [] }
-  proof split_keeps_neighbors(@stack, @neighbors, 1)
   next = @neighbors.split(1)
-  prove every size in @size + 1..=@size + next.scale_count(@stack.period) {
-    if next.rise == next.fall {
-      has_two_steps(@stack, size) and @stack.scale(size).parent() == self
-    }
-  } by {
-    if next.rise == next.fall { halving_gives_a_child(self, size) }
-  }
-
   if next.scale_count(@stack.period) > max_list_size { fail TooMany {} }
-  children = next.scales(@stack, @stack.period)
-  prove every child: Scale {
-    if is_split_of(child, self) { children.has(child) }
-  } by {
-    if children.first_where(other => other.size == child.size) is some(other) {
-      scales_are_equal(child, other)
-    }
-  }
-
-  children
+  next.scales(@stack, @stack.period)
 }
 
 // The later neighbor was the first note that the parent lacked.
@@ -189,6 +170,17 @@ fn Neighbors.scales(self, stack: Stack, max_size: Int) -> List<Scale> {
   claim every size in @parent_size() + 1..=max_size {
     if gives_two_steps(size, self) {
       any scale in result { scale.size == size }
+    }
+  }
+
+  // A stack and its neighbors have only one scale of each size, so none is missing.
+  claim every scale: Scale {
+    if scale.stack == stack and scale.neighbors == self and scale.size <= max_size {
+      result.has(scale)
+    }
+  } by {
+    if result.first_where(other => other.size == scale.size) is some(other) {
+      scales_are_equal(scale, other)
     }
   }
 
