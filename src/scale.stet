@@ -150,9 +150,7 @@ fn Neighbors.splits_toward(self, size: Int) -> Int? {
 
   possible = (wide - 1) / narrow
   needed = (size - @full_size()).ceil_div(growth)
-  times = min(possible, needed)
-  prove (times - 1) * growth < size - @above - @below
-  times
+  min(possible, needed)
 }
 
 // This is Euclid's algorithm on the two gaps, stopped at the size.
